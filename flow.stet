@@ -1,0 +1,49 @@
+// The flow graph that routes are numbered in, and that counters are placed on.
+
+// The most nodes, and the most edges, that the `graph` package can search.
+const max_size = 1 << 30
+
+pub data Edge { from: Int, to: Int }
+
+// Why a graph was refused. `bad_edge` has the edge's number, and the others have the node's.
+pub type GraphError = too_large | bad_entry(Int) | no_exit | bad_exit(Int) | bad_edge(Int)
+
+GraphError is Shown {
+  fn text(self) -> Text {
+    match self {
+      :too_large => "the graph has more than {max_size} nodes or edges"
+      :bad_entry(node) => "the entry, {node}, isn't a node of the graph"
+      :no_exit => "the graph has no exit"
+      :bad_exit(node) => "the exit {node} isn't a node of the graph"
+      :bad_edge(edge) => "edge {edge} has an end that isn't a node of the graph"
+    }
+  }
+}
+
+// Nodes are numbered from 0, and an edge's number is its index in `edges`. A run begins at the
+// entry, and is completed when it stops at an exit.
+pub type FlowGraph {
+  pub readonly node_count: Size,
+  pub readonly edges: List<Edge>,
+  pub readonly entry: Int,
+  pub readonly is_exit: List<Bool>,
+}
+  claim 0 <= @entry < @node_count and @is_exit.size == @node_count
+  claim every edge in @edges { 0 <= edge.from < @node_count and 0 <= edge.to < @node_count }
+
+// Makes a graph from (from, to) pairs. Any shape is allowed: parallel edges, loops of every kind,
+// edges into the entry or out of an exit, and nodes that no completed run can visit.
+pub fn FlowGraph.new(node_count: Int, edges: [(Int, Int)], entry: Int, exits: [Int]) -> FlowGraph
+    fails GraphError {
+  if node_count > max_size or edges.size > max_size { fail :too_large }
+  if not 0 <= entry < node_count { fail :bad_entry(entry) }
+  if exits.is_empty() { fail :no_exit }
+  if exits.first_where(exit => not 0 <= exit < node_count) is some(exit) { fail :bad_exit(exit) }
+  for edge, (from, to) in edges {
+    if not (0 <= from < node_count and 0 <= to < node_count) { fail :bad_edge(edge) }
+  }
+
+  var is_exit = List.filled(node_count, false)
+  for exit in exits { is_exit[exit] = true }
+  FlowGraph { node_count, edges: edges.map(((from, to)) => Edge { from, to }), entry, is_exit }
+}
