@@ -1,0 +1,37 @@
+// Hands out consecutive ranges of route numbers, and finds whose range a number is in. A node
+// shares its routes among its edges in this way, and a graph shares its routes among their starts.
+
+// The `size` numbers from `first` on. A share may be empty.
+pub data Share { owner: Int, first: Int, size: Int }
+
+// The numbers below `reserved` are nobody's, and the shares fill the rest of `0..total`.
+pub type Shares {
+  pub readonly reserved: Int,
+  pub readonly items: List<Share>,
+  pub readonly total: Int,
+}
+
+pub fn Shares.new(reserved: Int) -> Shares {
+  require reserved >= 0
+
+  Shares { reserved, items: [], total: reserved }
+}
+
+// Gives `owner` the next `size` numbers, and returns the first. Returns none, and changes nothing,
+// if the total wouldn't fit in an Int.
+pub fn Shares.add(edit self, owner: Int, size: Int) -> Int? {
+  require size >= 0
+
+  first = @total
+  @total = try first.checked_add(size)
+  @items.push(Share { owner, first, size })
+  first
+}
+
+// The share that has this number.
+pub fn Shares.find(self, number: Int) -> Share {
+  require @reserved <= number < @total
+
+  // An empty share starts where the next one does, so the last of those that tie is the one.
+  @items[@items.partition_point(share => share.first <= number) - 1]
+}
