@@ -47,3 +47,10 @@ pub fn FlowGraph.new(node_count: Int, edges: [(Int, Int)], entry: Int, exits: [I
   for exit in exits { is_exit[exit] = true }
   FlowGraph { node_count, edges: edges.map(((from, to)) => Edge { from, to }), entry, is_exit }
 }
+
+// For each node, the numbers of the edges that leave it, in order.
+pub fn FlowGraph.edges_by_source(self) -> List<List<Int>> {
+  var leaving = List.filled(@node_count, List<Int>())
+  for number, edge in @edges { leaving[edge.from].push(number) }
+  leaving
+}

@@ -3,7 +3,12 @@
 pub module
 
 import ./flow
+import ./numbering
 
 pub type FlowGraph = flow.FlowGraph
 pub type Edge = flow.Edge
 pub type GraphError = flow.GraphError
+
+pub type Numbering = numbering.Numbering
+pub type RouteLimit = numbering.RouteLimit
+pub type TooManyRoutes = numbering.TooManyRoutes

@@ -1,0 +1,127 @@
+// Ball-Larus path numbering.
+//
+// The routes that go on from a node are numbered from 0. Stopping there comes first, if it's an
+// exit, and then each of its edges has a share of the numbers, with one for each route that takes
+// it. An edge's increment is where its share begins, so a route's increments add up to its number.
+//
+// An edge that closes a loop is cut: it ends its route, and the next route starts at its target,
+// which is the loop's head. The entry and the heads share all the numbers, as a node's edges do.
+
+import graph { Graph }
+import ./flow { FlowGraph }
+import ./shares { Shares }
+
+pub type RouteLimit = Int where it >= 0
+
+pub data TooManyRoutes { limit: Int }
+
+TooManyRoutes is Shown {
+  fn text(self) -> Text {
+    "the graph has more routes than max_routes, which is {@limit}"
+  }
+}
+
+type Step { increment: Int = 0, is_cut: Bool = false }
+
+// What's known of the nodes that have been numbered, and their edges.
+type Tables {
+  // For each node, how its routes are shared among its edges. It's none until the node is numbered,
+  // and stays so if the entry doesn't lead there.
+  forks: List<Shares?>,
+  steps: List<Step>,
+}
+
+pub type Numbering {
+  pub readonly graph: FlowGraph,
+  tables: Tables,
+  starts: Shares,
+  start_values: List<Int?>,
+}
+
+// Numbers a graph's routes, or fails if there are more than `max_routes`.
+pub fn Numbering.new(take graph: FlowGraph, max_routes: RouteLimit = Int.max_value()) -> Numbering
+    fails TooManyRoutes {
+  // No node that the entry leads to has more routes than the whole graph, so if any count
+  // overflows, the graph has too many.
+  too_many = TooManyRoutes { limit: max_routes }
+  tables = Tables.of(graph) else fail too_many
+  (starts, start_values) = number_starts(graph, tables) else fail too_many
+  if starts.total > max_routes { fail too_many }
+  Numbering { graph, tables, starts, start_values }
+}
+
+// Numbers every node that the entry leads to. Returns none if a count overflows.
+fn Tables.of(graph: FlowGraph) -> Tables? {
+  leaving = graph.edges_by_source()
+  successors = Graph.of(leaving, (edit out, edges) => {
+    for edge in edges { out.add(graph.edges[edge].to) }
+  })
+
+  var tables = Tables {
+    forks: List.filled(graph.node_count, none),
+    steps: List.filled(graph.edges.size, Step {}),
+  }
+
+  for node in successors.postorder([graph.entry]) {
+    if not tables.number_node(graph, node, leaving[node]) { return none }
+  }
+
+  tables
+}
+
+// Shares a node's routes among the edges that leave it. Returns false if their count overflows.
+fn Tables.number_node(edit self, graph: FlowGraph, node: Int, leaving: [Int]) -> Bool {
+  require @forks[node] is none
+
+  var fork = Shares(reserved: if graph.is_exit[node] { 1 } else { 0 })
+  for edge in leaving {
+    // In postorder, a target is only unnumbered if the search came through it to get here.
+    onward = @forks[graph.edges[edge].to]?.total
+    increment = fork.add(edge, onward else 1) else return false
+    @steps[edge] = Step { increment, is_cut: onward is none }
+  }
+
+  @forks[node] = fork
+  true
+}
+
+// Shares all the routes among the nodes where one can start, and lists where each node's share
+// begins. Returns none if their count overflows.
+fn number_starts(graph: FlowGraph, tables: Tables) -> (Shares, List<Int?>)? {
+  var nodes: List<Int> = [graph.entry]  // It's first, so that a run's sum begins at 0.
+  for edge, step in tables.steps {
+    if step.is_cut { nodes.push(graph.edges[edge].to) }
+  }
+
+  var starts = Shares(reserved: 0), values: List<Int?> = List.filled(graph.node_count, none)
+  for node in nodes {
+    if values[node] is none { values[node] = try starts.add(node, tables.fork(node).total) }
+  }
+
+  (starts, values)
+}
+
+fn Tables.fork(self, node: Int) -> read Shares {
+  @forks[node] else panic("every node that the entry leads to is numbered")
+}
+
+// How many routes there are. Their numbers are `0..route_count()`.
+pub fn Numbering.route_count(self) -> Int { @starts.total }
+
+// What to add to the sum when a run takes this edge.
+pub fn Numbering.increment(self, edge: Int) -> Int {
+  require 0 <= edge < @graph.edges.size
+
+  @tables.steps[edge].increment
+}
+
+// Whether this edge closes a loop, and so is the last edge of any route that takes it.
+pub fn Numbering.is_cut(self, edge: Int) -> Bool {
+  require 0 <= edge < @graph.edges.size
+
+  @tables.steps[edge].is_cut
+}
+
+// What the sum is when a route starts at this node. That's 0 for the entry, and none for anything
+// but the entry or the target of a cut edge.
+pub fn Numbering.start_value(self, node: Int) -> Int? { try @start_values.get(node) }

@@ -1,0 +1,56 @@
+import ./samples { choices, diamond, while_loop }
+
+fn Numbering.increments(self) -> List<Int> {
+  List.filled_by(@graph.edges.size, edge => @increment(edge))
+}
+
+fn Numbering.cuts(self) -> List<Bool> { List.filled_by(@graph.edges.size, edge => @is_cut(edge)) }
+
+test "the graph in Ball and Larus's paper has six routes" {
+  edges = [(0, 2), (0, 1), (1, 2), (1, 3), (2, 3), (3, 5), (3, 4), (4, 5)]
+  numbering = Numbering(FlowGraph(6, edges, 0, [5]))
+  expect numbering.route_count() == 6
+  expect numbering.increments() == [0, 2, 0, 2, 0, 0, 1, 0]
+  expect not numbering.cuts().has(true)
+}
+
+test "a loop is cut at the edge that goes back, and its head starts routes too" {
+  numbering = Numbering(while_loop())
+  expect numbering.cuts() == [false, false, false, false, true, false]
+  expect numbering.route_count() == 6
+  expect numbering.start_value(0) == 0 and numbering.start_value(1) == 3
+  expect numbering.start_value(each(-1, 2, 4, 5)) is none
+}
+
+test "a caller's limit is the most routes that are allowed" {
+  expect Numbering(diamond(), max_routes: 2).route_count() == 2
+  expect Numbering(diamond(), max_routes: 1) fails TooManyRoutes { limit: 1 }
+  expect Numbering(while_loop(), max_routes: 5) fails TooManyRoutes { limit: 5 }
+}
+
+test "2^63 - 1 routes are numbered, and one more is refused" {
+  // With an exit at every node there are 1 + 2 + 4 + … + 2^62 routes.
+  exits = List.filled_by(63, node => node)
+  expect Numbering(FlowGraph(63, choices(62), 0, exits)).route_count() == Int.max_value()
+  expect Numbering(FlowGraph(63, choices(62) + [(0, 62)], 0, exits)) fails TooManyRoutes { .. }
+}
+
+test "a count that would wrap round to a small one is refused" {
+  length = each(63, 64, 200)
+  expect Numbering(FlowGraph(length + 1, choices(length), 0, [length])) fails TooManyRoutes { .. }
+}
+
+test "too many routes are refused when no one start has too many" {
+  // The entry and the loop's head each start 2^62 routes.
+  edges = choices(61) + [(62, 0), (61, 0)]
+  expect Numbering(FlowGraph(63, edges, 0, [61])).route_count() == 1 << 62
+  expect Numbering(FlowGraph(63, edges, 62, [61])) fails TooManyRoutes { .. }
+}
+
+test "paths that are on no route don't count toward the limit" {
+  unreached = FlowGraph(102, choices(100) + [(101, 100)], entry: 101, exits: [100])
+  expect Numbering(unreached).route_count() == 1
+
+  dead_end = FlowGraph(102, choices(100) + [(0, 101)], entry: 0, exits: [101])
+  expect Numbering(dead_end).route_count() == 1
+}
