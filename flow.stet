@@ -54,3 +54,8 @@ pub fn FlowGraph.edges_by_source(self) -> List<List<Int>> {
   for number, edge in @edges { leaving[edge.from].push(number) }
   leaving
 }
+
+// Whether the graph has an edge with this number, and it leaves `node`.
+pub fn FlowGraph.leaves(self, edge: Int, node: Int) -> Bool {
+  0 <= edge < @edges.size and @edges[edge].from == node
+}

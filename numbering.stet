@@ -7,6 +7,8 @@
 // An edge that closes a loop is cut: it ends its route, and the next route starts at its target,
 // which is the loop's head. The entry and the heads share all the numbers, as a node's edges do.
 
+part routes
+
 import graph { Graph }
 import ./flow { FlowGraph }
 import ./shares { Shares }

@@ -12,3 +12,5 @@ pub type GraphError = flow.GraphError
 pub type Numbering = numbering.Numbering
 pub type RouteLimit = numbering.RouteLimit
 pub type TooManyRoutes = numbering.TooManyRoutes
+pub type Route = numbering.Route
+pub type RouteError = numbering.RouteError

@@ -1,5 +1,6 @@
 // Graphs for the tests of every module.
 
+import random
 import ./flow { FlowGraph }
 
 // A choice of two ways from 0 to 3.
@@ -13,4 +14,28 @@ pub fn while_loop() -> FlowGraph {
 // The edges of `length` two-way choices in a row, which make 2^length paths from 0 to `length`.
 pub fn choices(length: Int) -> List<(Int, Int)> {
   List.filled_by(2 * length, edge => (edge / 2, edge / 2 + 1))
+}
+
+// The positions of the bits that are set among the lowest `count`.
+pub fn set_bits(mask: Int, count: Int) -> List<Int> {
+  List.filled_by(count, bit => bit).filter(bit => (mask >> bit) & 1 == 1)
+}
+
+// Every graph of three nodes that has no parallel edges, with every choice of exits.
+pub fn tiny_graphs() -> List<FlowGraph> {
+  var graphs = List<FlowGraph>()
+  for edge_mask in 0..512 {
+    edges = set_bits(edge_mask, 9).map(pair => (pair / 3, pair % 3))
+    for exit_mask in 1..8 { graphs.push(FlowGraph(3, edges, 0, set_bits(exit_mask, 3))) }
+  }
+
+  graphs
+}
+
+// A graph of any shape, with one to three exits.
+pub fn random_graph(edit rng: random.Rng, max_nodes: Int, max_edges: Int) -> FlowGraph {
+  nodes = 1 + rng.below(max_nodes)
+  edges = List.filled_by(rng.below(max_edges + 1), _ => (rng.below(nodes), rng.below(nodes)))
+  exits = List.filled_by(1 + rng.below(3), _ => rng.below(nodes))
+  FlowGraph(nodes, edges, rng.below(nodes), exits)
 }

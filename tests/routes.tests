@@ -1,0 +1,91 @@
+// Checks numbering against a model that lists every route, and does no arithmetic.
+
+import pathprofile { FlowGraph, Numbering, Route, TooManyRoutes }
+import random
+import ../samples { choices, random_graph, tiny_graphs, while_loop }
+
+// Searches depth first, and notes each edge that goes back to a node on the current path.
+fn find_back_edges(graph: FlowGraph, path: [Int], edit seen: Set<Int>, edit back: Set<Int>) {
+  node = path[path.size - 1]
+  seen.add(node)
+  for number, edge in graph.edges {
+    if edge.from != node { continue }
+    if path.has(edge.to) {
+      back.add(number)
+    } else if not seen.has(edge.to) {
+      find_back_edges(graph, path + [edge.to], edit seen, edit back)
+    }
+  }
+}
+
+// Every way to go on from `node` until an exit or a back edge.
+fn ways_from(graph: FlowGraph, back: Set<Int>, node: Int) -> List<List<Int>> {
+  var ways = List<List<Int>>()
+  if graph.is_exit[node] { ways.push([]) }
+  for number, edge in graph.edges {
+    if edge.from != node { continue }
+    if back.has(number) {
+      ways.push([number])
+    } else {
+      for rest in ways_from(graph, back, edge.to) { ways.push([number] + rest) }
+    }
+  }
+
+  ways
+}
+
+fn check_against_model(graph: FlowGraph) {
+  var seen = Set<Int>(), back = Set<Int>(), starts = Set.of([graph.entry])
+  find_back_edges(graph, [graph.entry], edit seen, edit back)
+  for edge in back { starts.add(graph.edges[edge].to) }
+  routes = starts.keys().flat_map(start => {
+    ways_from(graph, back, start).map(edges => Route { start, edges })
+  })
+
+  numbering = Numbering(graph, max_routes: routes.size)
+  expect numbering.route_count() == routes.size
+  for edge in 0..graph.edges.size { expect numbering.is_cut(edge) == back.has(edge) }
+  if routes.size > 0 {
+    expect Numbering(graph, routes.size - 1) fails TooManyRoutes { .. }
+  }
+
+  var numbers = List<Int>()
+  for route in routes {
+    start_value = numbering.start_value(route.start) else panic("a route starts here")
+    number = start_value + route.edges.sum(edge => numbering.increment(edge))
+    expect numbering.encode(route) == number and numbering.decode(number) == route
+    numbers.push(number)
+  }
+
+  expect numbers.sorted() == List.filled_by(routes.size, number => number)
+  expect numbering.decode(-1) is none and numbering.decode(routes.size) is none
+}
+
+test "every tiny graph is numbered as the model says" {
+  for graph in tiny_graphs() { check_against_model(graph) }
+}
+
+test "random graphs are numbered as the model says" (seed: u32) {
+  var rng = random.new(seed)
+  for _ in 0..10 { check_against_model(random_graph(edit rng, 9, 20)) }
+}
+
+test "edges that aren't a route are refused" {
+  numbering = Numbering(while_loop())
+  expect numbering.encode(Route { start: each(-1, 2, 5), edges: [2, 4] }) fails :bad_start
+  expect numbering.encode(Route { start: 0, edges: [0, each(-1, 2, 6)] }) fails :bad_step(1)
+  expect numbering.encode(Route { start: 0, edges: [0, 1] }) fails :unfinished
+  expect numbering.encode(Route { start: 0, edges: [] }) fails :unfinished
+
+  // Edge 4 is cut, so the route can't go on after it.
+  expect numbering.encode(Route { start: 0, edges: [0, 1, 2, 4, 5] }) fails :bad_step(4)
+}
+
+test "numbers read back in the graph with the most routes" (number: Int) {
+  numbering = Numbering(FlowGraph(63, choices(62), 0, List.filled_by(63, node => node)))
+  for candidate in [number, 0, Int.max_value() - 1, Int.max_value(), Int.min_value()] {
+    route = numbering.decode(candidate)
+    expect (route is not none) == (0 <= candidate < Int.max_value())
+    if route is some(found) { expect numbering.encode(found) == candidate }
+  }
+}
