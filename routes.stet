@@ -57,3 +57,28 @@ fn Numbering.edges_from(self, start: Int, number: Int) -> List<Int> {
     node = @graph.edges[share.owner].to
   }
 }
+
+// Tracks a run as it happens. Begin with a sum of 0, and call this for each edge that the run
+// takes. A cut edge ends a route, and then its number is returned. When the run stops at an exit,
+// the sum is the last route's number. Nothing checks that the edges join up.
+pub fn Numbering.follow(self, edit sum: Int, edge: Int) -> Int? {
+  sum += @increment(edge)
+  if not @is_cut(edge) { return none }
+
+  restart = @start_value(@graph.edges[edge].to) else panic("a cut edge leads to a start")
+  replace(edit sum, restart)
+}
+
+// The numbers of the routes that make up a completed run, in order.
+pub fn Numbering.encode_run(self, run: [Int]) -> List<Int> fails RouteError {
+  var numbers = List<Int>(), sum = 0, node = @graph.entry
+  for at, edge in run {
+    if not @graph.leaves(edge, node) { fail :bad_step(at) }
+    if @follow(edit sum, edge) is some(number) { numbers.push(number) }
+    node = @graph.edges[edge].to
+  }
+
+  if not @graph.is_exit[node] { fail :unfinished }
+  numbers.push(sum)
+  numbers
+}

@@ -39,3 +39,19 @@ pub fn random_graph(edit rng: random.Rng, max_nodes: Int, max_edges: Int) -> Flo
   exits = List.filled_by(1 + rng.below(3), _ => rng.below(nodes))
   FlowGraph(nodes, edges, rng.below(nodes), exits)
 }
+
+// Wanders from the entry, and returns the edges up to the last exit that it met, if it met one.
+pub fn random_run(edit rng: random.Rng, graph: FlowGraph) -> List<Int>? {
+  var edges = List<Int>(), node = graph.entry
+  var run: List<Int>? = if graph.is_exit[node] { some([]) } else { none }
+  for _ in 0..rng.below(40) {
+    leaving =
+      List.filled_by(graph.edges.size, edge => edge).filter(e => graph.edges[e].from == node)
+    edge = rng.choice(leaving) else break
+    edges.push(edge)
+    node = graph.edges[edge].to
+    if graph.is_exit[node] { run = edges }
+  }
+
+  run
+}

@@ -2,7 +2,7 @@
 
 import pathprofile { FlowGraph, Numbering, Route, TooManyRoutes }
 import random
-import ../samples { choices, random_graph, tiny_graphs, while_loop }
+import ../samples { choices, random_graph, random_run, tiny_graphs, while_loop }
 
 // Searches depth first, and notes each edge that goes back to a node on the current path.
 fn find_back_edges(graph: FlowGraph, path: [Int], edit seen: Set<Int>, edit back: Set<Int>) {
@@ -87,5 +87,47 @@ test "numbers read back in the graph with the most routes" (number: Int) {
     route = numbering.decode(candidate)
     expect (route is not none) == (0 <= candidate < Int.max_value())
     if route is some(found) { expect numbering.encode(found) == candidate }
+  }
+}
+
+test "a run ends a route each time that it goes round a loop" {
+  numbering = Numbering(while_loop())
+  var sum = 0
+  expect [0, 1, 3, 4, 1, 2, 4, 5].map(edge => numbering.follow(edit sum, edge))
+    == [none, none, none, some(1), none, none, some(3), none]
+  expect sum == 5
+  expect numbering.encode_run([0, 1, 3, 4, 1, 2, 4, 5]) == [1, 3, 5]
+  expect numbering.decode(3) == Route { start: 1, edges: [1, 2, 4] }
+}
+
+test "a loop that has no way out still has numbered routes" {
+  numbering = Numbering(FlowGraph(3, [(0, 1), (1, 1), (1, 1)], 0, [2]))
+  var sum = 0
+  expect [0, 2, 1, 2].filter_map(edge => numbering.follow(edit sum, edge)) == [1, 2, 3]
+}
+
+test "edges that aren't a completed run are refused" {
+  numbering = Numbering(while_loop())
+  expect numbering.encode_run([5]) fails :bad_step(0)
+  expect numbering.encode_run([0, each(-1, 2, 6)]) fails :bad_step(1)
+  expect numbering.encode_run([0, 1, 2, 4]) fails :unfinished
+  expect numbering.encode_run([]) fails :unfinished
+}
+
+test "a run's numbers decode to the edges that it took" (seed: u32) {
+  var rng = random.new(seed)
+  for _ in 0..20 {
+    graph = random_graph(edit rng, 9, 24)
+    run = random_run(edit rng, graph) else continue
+    numbering = Numbering(graph)
+    var edges = List<Int>(), node = graph.entry
+    for number in numbering.encode_run(run) {
+      route = numbering.decode(number) else panic("{number} isn't a route's number")
+      expect route.start == node
+      edges.extend(route.edges)
+      if route.edges.last() is some(edge) { node = graph.edges[edge].to }
+    }
+
+    expect edges == run
   }
 }
