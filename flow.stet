@@ -59,3 +59,10 @@ pub fn FlowGraph.edges_by_source(self) -> List<List<Int>> {
 pub fn FlowGraph.leaves(self, edge: Int, node: Int) -> Bool {
   0 <= edge < @edges.size and @edges[edge].from == node
 }
+
+// Whether a run can begin or stop at this node.
+pub fn FlowGraph.is_terminal(self, node: Int) -> Bool {
+  require 0 <= node < @node_count
+
+  node == @entry or @is_exit[node]
+}

@@ -2,6 +2,7 @@
 
 pub module
 
+import ./counters
 import ./flow
 import ./numbering
 
@@ -14,3 +15,6 @@ pub type RouteLimit = numbering.RouteLimit
 pub type TooManyRoutes = numbering.TooManyRoutes
 pub type Route = numbering.Route
 pub type RouteError = numbering.RouteError
+
+pub type Placement = counters.Placement
+pub type TrafficError = counters.TrafficError

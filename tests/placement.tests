@@ -1,0 +1,66 @@
+// Checks where counters go against a model that tries every set of edges.
+
+import pathprofile { FlowGraph, Placement }
+import random
+import ../samples { diamond, random_graph, set_bits, tiny_graphs, while_loop }
+
+// Whether these edges make no cycle, whichever way they point, if the entry and exits are one node.
+fn is_forest(graph: FlowGraph, edges: [Int]) -> Bool {
+  var group = List.filled_by(graph.node_count, n => if graph.is_exit[n] { graph.entry } else { n })
+  for edge in edges {
+    (a, b) = (group[graph.edges[edge].from], group[graph.edges[edge].to])
+    if a == b { return false }
+    group = group.map(label => if label == a { b } else { label })
+  }
+
+  true
+}
+
+fn check_against_model(graph: FlowGraph, traffic: [Int]) {
+  placement = Placement(graph, traffic)
+  edges = List.filled_by(graph.edges.size, edge => edge)
+  for edge in edges {
+    expect placement.counter_on(edge) == placement.counters.find(edge)
+  }
+
+  tree = edges.filter(edge => not placement.counters.has(edge))
+  expect is_forest(graph, tree) and tree.size + placement.counters.size == edges.size
+  weight = tree.sum(edge => traffic[edge])
+  for mask in 0..(1 << edges.size) {
+    other = set_bits(mask, edges.size)
+    if other.size > tree.size or other.sum(edge => traffic[edge]) > weight {
+      expect not is_forest(graph, other)
+    }
+  }
+}
+
+test "no tree is heavier or larger in a tiny graph" {
+  var rng = random.new(1)
+  for graph in tiny_graphs() {
+    check_against_model(graph, graph.edges.map(_ => rng.below(4)))
+  }
+}
+
+test "no tree is heavier or larger in a random graph" (seed: u32) {
+  var rng = random.new(seed)
+  for _ in 0..5 {
+    graph = random_graph(edit rng, 8, 9)
+    check_against_model(graph, graph.edges.map(_ => rng.below(6)))
+  }
+}
+
+test "the busy edges of a loop go without counters" {
+  expect Placement(while_loop(), [1, 100, 90, 10, 100, 1]).counters == [2, 3, 5]
+}
+
+test "of edges that tie, the later ones get the counters" {
+  expect Placement(diamond(), List.filled(4, each(0, Int.max_value()))).counters == [2, 3]
+}
+
+test "traffic that differs by 1 is told apart, however heavy it is" {
+  most = Int.max_value()
+  expect Placement(diamond(), [most - 1, most, most, most - 1]).counters == [0, 3]
+}
+
+expect Placement(diamond(), [1, 1, 1]) fails :wrong_size
+expect Placement(diamond(), [1, 1, -1, 1]) fails :negative(2)
