@@ -1,6 +1,6 @@
 // Places counters on few edges, and works out the other edges' counts from their readings.
 
-import ./flow { FlowGraph }
+import ./flow { Edge, FlowGraph }
 import ./spanning { Branch }
 
 // Why expected traffic was refused. `negative` has the edge's number.
@@ -11,6 +11,20 @@ TrafficError is Shown {
     match self {
       :wrong_size => "the traffic needs one number for each edge"
       :negative(edge) => "the traffic on edge {edge} is negative"
+    }
+  }
+}
+
+// Why readings were refused. `negative` and `too_large` have the number of an edge, whose count
+// would be below 0 or wouldn't fit in an Int.
+pub type ReadingError = wrong_size | negative(Int) | too_large(Int)
+
+ReadingError is Shown {
+  fn text(self) -> Text {
+    match self {
+      :wrong_size => "there has to be one reading for each counter"
+      :negative(edge) => "no completed runs give these readings: edge {edge}'s count is negative"
+      :too_large(edge) => "edge {edge}'s count is too large for an Int"
     }
   }
 }
@@ -49,4 +63,41 @@ pub fn Placement.counter_on(self, edge: Int) -> Int? {
   require 0 <= edge < @graph.edges.size
 
   @counter_numbers[edge]
+}
+
+// How many times each edge was taken, given each counter's reading. Only read the counters when
+// every run that they've counted is complete, since an unfinished one can't always be noticed.
+pub fn Placement.reconstruct(self, readings: [Int]) -> List<Int> fails ReadingError {
+  if readings.size != @counters.size { fail :wrong_size }
+
+  var tally = Tally(@graph)
+  for counter, edge in @counters { tally.set(@graph.edges, edge, readings[counter]) }
+
+  // Runs leave a branch's node as often as they arrive. Going from the leaves to the root, its
+  // branch is the only edge there that isn't known yet, so that has to make up the difference.
+  for Branch { edge, node } in reverse @tree {
+    surplus = tally.surpluses[node]
+    tally.set(@graph.edges, edge, if @graph.edges[edge].from == node { surplus } else { -surplus })
+  }
+
+  tally.counts
+}
+
+// The counts that are known so far, with 0 for the rest.
+type Tally {
+  counts: List<Int>,
+  // For each node, its arrivals less its departures. Those can overflow an Int when no count does.
+  surpluses: List<i128>,
+}
+
+fn Tally.new(graph: FlowGraph) -> Tally {
+  Tally { counts: List.filled(graph.edges.size, 0), surpluses: List.filled(graph.node_count, 0) }
+}
+
+// Fills in the count of an edge that had none.
+fn Tally.set(edit self, edges: [Edge], edge: Int, count: i128) fails ReadingError {
+  if count < 0 { fail :negative(edge) }
+  @counts[edge] = Int.of(count) else fail :too_large(edge)
+  @surpluses[edges[edge].to] += count
+  @surpluses[edges[edge].from] -= count
 }

@@ -18,3 +18,4 @@ pub type RouteError = numbering.RouteError
 
 pub type Placement = counters.Placement
 pub type TrafficError = counters.TrafficError
+pub type ReadingError = counters.ReadingError

@@ -1,0 +1,60 @@
+// Checks rebuilt counts against counting every edge of every run.
+
+import pathprofile { FlowGraph, Placement }
+import random
+import ../samples { random_graph, random_run, tiny_graphs, while_loop }
+
+fn check_random_runs(edit rng: random.Rng, graph: FlowGraph) {
+  placement = Placement(graph, graph.edges.map(_ => rng.below(9)))
+  var counts = List.filled(graph.edges.size, 0), readings = List.filled(placement.counters.size, 0)
+  for _ in 0..rng.below(8) {
+    run = random_run(edit rng, graph) else continue
+    for edge in run {
+      counts[edge] += 1
+      if placement.counter_on(edge) is some(counter) { readings[counter] += 1 }
+    }
+  }
+
+  expect placement.reconstruct(readings) == counts
+}
+
+test "counts are exact in every tiny graph" {
+  var rng = random.new(1)
+  for graph in tiny_graphs() { check_random_runs(edit rng, graph) }
+}
+
+test "counts are exact in random graphs" (seed: u32) {
+  var rng = random.new(seed)
+  for _ in 0..20 { check_random_runs(edit rng, random_graph(edit rng, 14, 30)) }
+}
+
+test "three counters give all six counts of a loop" {
+  placement = Placement(while_loop(), [1, 100, 90, 10, 100, 1])
+  expect placement.reconstruct([70, 5, 3]) == [3, 75, 70, 5, 75, 3]
+}
+
+test "readings of the wrong size or sign are refused" {
+  placement = Placement(while_loop(), [1, 100, 90, 10, 100, 1])
+  expect placement.reconstruct([1, 1]) fails :wrong_size
+  expect placement.reconstruct([1, 1, 1, 1]) fails :wrong_size
+  expect placement.reconstruct([1, each(-1, Int.min_value()), 1]) fails :negative(3)
+}
+
+test "readings in which more runs leave a node than reached it are refused" {
+  placement = Placement(FlowGraph(3, [(0, 1), (1, 2), (1, 2)], 0, [2]), [0, 0, 9])
+  expect placement.counters == [0, 1]
+  expect placement.reconstruct([1, 2]) fails :negative(2)
+}
+
+test "a count may be the largest Int, and one that's larger is refused" {
+  most = Int.max_value()
+  placement = Placement(while_loop(), [1, 100, 90, 10, 100, 1])
+  expect placement.reconstruct([most - 1, 1, most]) == [most, most, most - 1, 1, most, most]
+  expect placement.reconstruct([most, 1, 1]) fails :too_large(4)
+}
+
+test "a node may be visited more often than an Int can count" {
+  most = Int.max_value()
+  placement = Placement(FlowGraph(3, [(0, 1), (0, 1), (1, 2), (1, 2)], 0, [2]), [0, 0, 0, 1])
+  expect placement.reconstruct([most, most, most]) == [most, most, most, most]
+}
