@@ -1,0 +1,43 @@
+// Runs graphs of a million nodes or edges through every call. They're deep, wide or full of loops,
+// so that recursion or quadratic work would show.
+
+import pathprofile { FlowGraph, Numbering, Placement }
+
+const size = 1_000_000
+
+fn check(name: Str, graph: FlowGraph, route_count: Int, runs: [List<Int>]) {
+  numbering = Numbering(graph)
+  if numbering.route_count() != route_count { panic("{name}: wrong route count") }
+
+  var counts = List.filled(graph.edges.size, 0)
+  for run in runs {
+    var edges = List<Int>()
+    for number in numbering.encode_run(run) {
+      route = numbering.decode(number) else panic("{name}: no route {number}")
+      if numbering.encode(route) != number { panic("{name}: route {number} doesn't read back") }
+      edges.extend(route.edges)
+    }
+
+    if edges != run { panic("{name}: a run doesn't read back") }
+    for edge in run { counts[edge] += 1 }
+  }
+
+  placement = Placement(graph, List.filled_by(graph.edges.size, edge => edge * 7919 % 1009))
+  readings = placement.counters.map(edge => counts[edge])
+  if placement.reconstruct(readings) != counts { panic("{name}: wrong counts") }
+}
+
+fn main() {
+  line = List.filled_by(size, node => (node, node + 1))
+  along = List.filled_by(size, edge => edge)
+  check("a line", FlowGraph(size + 1, line, 0, [size]), 1, [along])
+
+  switch = List.filled(size, (0, 1))
+  check("a switch", FlowGraph(2, switch, 0, [1]), size, along.map(edge => [edge]))
+
+  // Each node has a loop, and starts a route to its own loop, to each later one, and to the exit.
+  loops = FlowGraph(size + 1, line + List.filled_by(size, node => (node, node)), 0, [size])
+  check("loops", loops, size * (size + 3) / 2, [along.flat_map(edge => [size + edge, edge])])
+
+  check("scattered nodes", FlowGraph(size, [(0, 1)], 0, [1]), 1, [[0]])
+}
