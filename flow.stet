@@ -35,6 +35,18 @@ pub type FlowGraph {
 // edges into the entry or out of an exit, and nodes that no completed run can visit.
 pub fn FlowGraph.new(node_count: Int, edges: [(Int, Int)], entry: Int, exits: [Int]) -> FlowGraph
     fails GraphError {
+  claim if succeeds {
+    result.node_count == node_count and result.entry == entry and result.edges.size == edges.size
+  }
+
+  claim if succeeds {
+    every i, edge in result.edges { (edge.from, edge.to) == edges[i] }
+  }
+
+  claim if succeeds {
+    every node in 0..node_count { result.is_exit[node] == exits.has(node) }
+  }
+
   if node_count > max_size or edges.size > max_size { fail :too_large }
   if not 0 <= entry < node_count { fail :bad_entry(entry) }
   if exits.is_empty() { fail :no_exit }
@@ -50,9 +62,29 @@ pub fn FlowGraph.new(node_count: Int, edges: [(Int, Int)], entry: Int, exits: [I
 
 // For each node, the numbers of the edges that leave it, in order.
 pub fn FlowGraph.edges_by_source(self) -> List<List<Int>> {
+  claim result.size == @node_count
+  claim every node, edges in result { @lists_edges_from(node, edges, @edges.size) }
+
   var leaving = List.filled(@node_count, List<Int>())
-  for number, edge in @edges { leaving[edge.from].push(number) }
+  for number, edge in @edges {
+    invariant leaving.size == @node_count
+    invariant every node, edges in leaving { @lists_edges_from(node, edges, number) }
+
+    leaving[edge.from].push(number)
+  }
+
   leaving
+}
+
+// `edges` has just those of the first `count` edges that leave `node`, in order.
+pub spec fn FlowGraph.lists_edges_from(self, node: Int, edges: [Int], count: Int) -> Bool {
+  (every edge in edges { edge < count and @leaves(edge, node) })
+    and (every edge in 0..min(count, @edges.size) {
+      if @edges[edge].from == node { edges.has(edge) }
+    })
+    and (every j in 0..edges.size {
+      every i in 0..j { edges[i] < edges[j] }
+    })
 }
 
 // Whether the graph has an edge with this number, and it leaves `node`.

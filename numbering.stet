@@ -7,11 +7,11 @@
 // An edge that closes a loop is cut: it ends its route, and the next route starts at its target,
 // which is the loop's head. The entry and the heads share all the numbers, as a node's edges do.
 
-part routes
+part routes, proofs/numbering
 
 import graph { Graph }
 import ./flow { FlowGraph }
-import ./shares { Shares }
+import ./shares { Share, Shares }
 
 pub type RouteLimit = Int where it >= 0
 
@@ -31,6 +31,8 @@ type Tables {
   // and stays so if the entry doesn't lead there.
   forks: List<Shares?>,
   steps: List<Step>,
+  // For each node, how many were numbered before it.
+  ranks: ProofOnly<List<Int>>,
 }
 
 pub type Numbering {
@@ -39,6 +41,8 @@ pub type Numbering {
   starts: Shares,
   start_values: List<Int?>,
 }
+  claim @tables.is_sound(@graph)
+  claim are_starts_sound(@graph, @tables, @starts, @start_values)
 
 // Numbers a graph's routes, or fails if there are more than `max_routes`.
 pub fn Numbering.new(take graph: FlowGraph, max_routes: RouteLimit = Int.max_value()) -> Numbering
@@ -54,6 +58,8 @@ pub fn Numbering.new(take graph: FlowGraph, max_routes: RouteLimit = Int.max_val
 
 // Numbers every node that the entry leads to. Returns none if a count overflows.
 fn Tables.of(graph: FlowGraph) -> Tables? {
+  claim if result is some(tables) { tables.is_sound(graph) }
+
   leaving = graph.edges_by_source()
   successors = Graph.of(leaving, (edit out, edges) => {
     for edge in edges { out.add(graph.edges[edge].to) }
@@ -62,21 +68,44 @@ fn Tables.of(graph: FlowGraph) -> Tables? {
   var tables = Tables {
     forks: List.filled(graph.node_count, none),
     steps: List.filled(graph.edges.size, Step {}),
+    ranks: proof_only(List.filled(graph.node_count, 0)),
   }
 
-  for node in successors.postorder([graph.entry]) {
-    if not tables.number_node(graph, node, leaving[node]) { return none }
+  // allow(slow-guard): its loop is over the one start
+  for rank, node in successors.postorder([graph.entry]) {
+    invariant tables.is_sound(graph) and tables.ranks_are_below(rank)
+
+    if not tables.number_node(graph, node, leaving[node], proof_only(rank)) { return none }
   }
 
   tables
 }
 
 // Shares a node's routes among the edges that leave it. Returns false if their count overflows.
-fn Tables.number_node(edit self, graph: FlowGraph, node: Int, leaving: [Int]) -> Bool {
-  require @forks[node] is none
+fn Tables.number_node(
+  edit self,
+  graph: FlowGraph,
+  node: Int,
+  leaving: [Int],
+  rank: ProofOnly<Int>,
+) -> Bool {
+  require 0 <= node < @forks.size and @forks[node] is none
+  proved require @is_sound(graph) and @ranks_are_below(rank) and rank >= 0
+  proved require graph.lists_edges_from(node, leaving, graph.edges.size)
+  claim if result { @is_sound(graph) and @ranks_are_below(rank + 1) }
 
   var fork = Shares(reserved: if graph.is_exit[node] { 1 } else { 0 })
-  for edge in leaving {
+  for at, edge in leaving {
+    invariant @steps.size == graph.edges.size and fork.items.size == at
+    invariant fork.reserved == if graph.is_exit[node] { 1 } else { 0 }
+    invariant every other in 0..@steps.size {
+      graph.edges[other].from == node or @steps[other] == (old @steps)[other]
+    }
+
+    invariant every i in 0..at {
+      fork.items[i].owner == leaving[i] and @is_edge_share(graph, fork.items[i])
+    }
+
     // In postorder, a target is only unnumbered if the search came through it to get here.
     onward = @forks[graph.edges[edge].to]?.total
     increment = fork.add(edge, onward else 1) else return false
@@ -84,12 +113,16 @@ fn Tables.number_node(edit self, graph: FlowGraph, node: Int, leaving: [Int]) ->
   }
 
   @forks[node] = fork
+  @ranks = proof_only(@ranks.with_item_at(node, rank))
   true
 }
 
 // Shares all the routes among the nodes where one can start, and lists where each node's share
 // begins. Returns none if their count overflows.
 fn number_starts(graph: FlowGraph, tables: Tables) -> (Shares, List<Int?>)? {
+  proved require tables.is_sound(graph)
+  claim if result is some((starts, values)) { are_starts_sound(graph, tables, starts, values) }
+
   var nodes: List<Int> = [graph.entry]  // It's first, so that a run's sum begins at 0.
   for edge, step in tables.steps {
     if step.is_cut { nodes.push(graph.edges[edge].to) }
@@ -97,6 +130,8 @@ fn number_starts(graph: FlowGraph, tables: Tables) -> (Shares, List<Int?>)? {
 
   var starts = Shares(reserved: 0), values: List<Int?> = List.filled(graph.node_count, none)
   for node in nodes {
+    invariant are_starts_sound(graph, tables, starts, values)
+
     if values[node] is none { values[node] = try starts.add(node, tables.fork(node).total) }
   }
 

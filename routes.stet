@@ -19,11 +19,43 @@ RouteError is Shown {
   }
 }
 
+// Whether this is one of the graph's routes.
+pub spec fn Numbering.is_route(self, route: Route) -> Bool {
+  @start_value(route.start) is not none and @is_way_on(route.start, route.edges)
+}
+
+// These edges lead from `node` to an exit or through a cut edge, and none before the last is cut.
+spec fn Numbering.is_way_on(self, node: Int, edges: [Int]) -> Bool {
+  edge = edges.first() else return @graph.is_exit.get(node) == true
+  @graph.leaves(edge, node)
+    and if @is_cut(edge) { edges.size == 1 } else { @is_way_on(@graph.edges[edge].to, edges[1..]) }
+}
+
+// A route's start value, plus its edges' increments.
+pub spec fn Numbering.number_of(self, route: Route) -> Int {
+  (@start_value(route.start) else 0) + @sum_of(route.edges)
+}
+
+spec fn Numbering.sum_of(self, edges: [Int]) -> Int {
+  edges.sum(edge => if 0 <= edge < @graph.edges.size { @increment(edge) } else { 0 })
+}
+
 // A route's number, which is its start's value plus its edges' increments.
 pub fn Numbering.encode(self, route: Route) -> Int fails RouteError {
+  claim succeeds == @is_route(route)
+  claim if succeeds { result == @number_of(route) and 0 <= result < @route_count() }
+  claim never panics
+
   var sum = @start_value(route.start) else fail :bad_start
   var node = route.start, is_over = false
   for at, edge in route.edges {
+    invariant 0 <= node < @graph.node_count
+    invariant sum == (@start_value(route.start) else 0) + @sum_of(route.edges[..at])
+    invariant @is_route(route)
+      == if is_over { at == route.edges.size } else { @is_way_on(node, route.edges[at..]) }
+    invariant is_over or @tables.is_numbered(node)
+    invariant 0 <= sum <= @route_count() - if is_over { 1 } else { @tables.count_from(node) }
+
     if is_over or not @graph.leaves(edge, node) { fail :bad_step(at) }
     sum += @increment(edge)
     node = @graph.edges[edge].to
@@ -36,6 +68,11 @@ pub fn Numbering.encode(self, route: Route) -> Int fails RouteError {
 
 // The route that has this number, or none if it isn't in `0..route_count()`.
 pub fn Numbering.decode(self, number: Int) -> Route? {
+  claim (result is not none) == (0 <= number < @route_count())
+  claim if result is some(route) { @is_route(route) and @number_of(route) == number }
+  claim never panics
+  claim terminates
+
   if not 0 <= number < @route_count() { return none }
 
   start = @starts.find(number)
@@ -44,12 +81,23 @@ pub fn Numbering.decode(self, number: Int) -> Route? {
 
 // The edges of the route that has this number among those that go on from `start`.
 fn Numbering.edges_from(self, start: Int, number: Int) -> List<Int> {
+  proved require 0 <= number < @tables.count_from(start)
+  claim @is_way_on(start, result) and @sum_of(result) == number
+  claim never panics
+  claim terminates
+
   var edges = List<Int>(), node = start, left = number
   loop {
+    invariant 0 <= left < @tables.count_from(node) and @sum_of(edges) + left == number
+    invariant @goes_to(start, edges, node)
+    decreases @tables.ranks[node]
+
     fork = @tables.fork(node)
+    proof joins(self, start, edges, node, [])
     if left < fork.reserved { return edges }
 
     share = fork.find(left)
+    proof joins(self, start, edges, node, [share.owner])
     edges.push(share.owner)
     if @is_cut(share.owner) { return edges }
 

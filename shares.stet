@@ -10,6 +10,23 @@ pub type Shares {
   pub readonly items: List<Share>,
   pub readonly total: Int,
 }
+  claim 0 <= @reserved <= @total
+  claim every share in @items {
+    @reserved <= share.first <= share.first + share.size <= @total
+  }
+  // No two shares overlap, and there's no gap.
+  claim every j in 0..@items.size {
+    every i in 0..j { @items[i].first + @items[i].size <= @items[j].first }
+  }
+  claim every i in 0..@items.size { @items[i].first == end_of(@reserved, @items, i) }
+  claim @total == end_of(@reserved, @items, @items.size)
+
+// Where the first `count` shares end.
+spec fn end_of(reserved: Int, items: [Share], count: Int) -> Int {
+  if items.get(count - 1) is some(last) { last.first + last.size } else { reserved }
+}
+
+pub spec fn Share.has(self, number: Int) -> Bool { @first <= number < @first + @size }
 
 pub fn Shares.new(reserved: Int) -> Shares {
   require reserved >= 0
@@ -21,6 +38,12 @@ pub fn Shares.new(reserved: Int) -> Shares {
 // if the total wouldn't fit in an Int.
 pub fn Shares.add(edit self, owner: Int, size: Int) -> Int? {
   require size >= 0
+  claim (result is none) == (old @total + size > Int.max_value())
+  claim if result is some(first) {
+    first == old @total and @items == old @items + [Share { owner, first, size }]
+  }
+
+  claim @reserved == old @reserved
 
   first = @total
   @total = try first.checked_add(size)
@@ -31,7 +54,14 @@ pub fn Shares.add(edit self, owner: Int, size: Int) -> Int? {
 // The share that has this number.
 pub fn Shares.find(self, number: Int) -> Share {
   require @reserved <= number < @total
+  claim @items.has(result) and result.has(number)
+  claim never panics
 
   // An empty share starts where the next one does, so the last of those that tie is the one.
   @items[@items.partition_point(share => share.first <= number) - 1]
+}
+
+pub proof fn only_one_has(shares: Shares, a: Share, b: Share, number: Int) {
+  require shares.items.has(a) and shares.items.has(b) and a.has(number) and b.has(number)
+  claim a == b
 }

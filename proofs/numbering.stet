@@ -1,0 +1,151 @@
+// What a Numbering's tables hold, and why that gives each route a number of its own.
+
+part of numbering
+
+spec fn Tables.is_numbered(self, node: Int) -> Bool {
+  0 <= node < @forks.size and @forks[node] is not none
+}
+
+// How many routes go on from this node.
+spec fn Tables.count_from(self, node: Int) -> Int {
+  if 0 <= node < @forks.size and @forks[node] is some(fork) { fork.total } else { 0 }
+}
+
+spec fn Tables.ranks_are_below(self, limit: Int) -> Bool {
+  every node, rank in @ranks {
+    if @is_numbered(node) { 0 <= rank < limit }
+  }
+}
+
+// The share begins at its edge's increment, and has a number for each route that takes that edge.
+spec fn Tables.is_edge_share(self, graph: FlowGraph, share: Share) -> Bool {
+  if not (0 <= share.owner < @steps.size and share.owner < graph.edges.size) { return false }
+  step = @steps[share.owner]
+  to = graph.edges[share.owner].to
+  share.first == step.increment
+    and if step.is_cut {
+      share.size == 1
+    } else {
+      @is_numbered(to) and share.size == @count_from(to)
+    }
+}
+
+// A node's fork has a number for stopping there if it's an exit, and a share for each of its edges.
+// Those that aren't cut lead to nodes that were numbered earlier.
+spec fn Tables.is_sound_at(self, graph: FlowGraph, node: Int) -> Bool {
+  require @fits(graph) and 0 <= node < graph.node_count
+
+  fork = @forks[node] else return true
+  fork.reserved == (if graph.is_exit[node] { 1 } else { 0 })
+    and @ranks[node] >= 0
+    and (every share in fork.items {
+      @is_edge_share(graph, share)
+        and graph.edges[share.owner].from == node
+        and (@steps[share.owner].is_cut or @ranks[graph.edges[share.owner].to] < @ranks[node])
+    })
+    and every edge in 0..graph.edges.size {
+      if graph.edges[edge].from == node {
+        any share in fork.items { share.owner == edge }
+      }
+    }
+}
+
+spec fn Tables.fits(self, graph: FlowGraph) -> Bool {
+  @forks.size == graph.node_count
+    and @ranks.size == graph.node_count
+    and @steps.size == graph.edges.size
+}
+
+spec fn Tables.is_sound(self, graph: FlowGraph) -> Bool {
+  @fits(graph) and every node in 0..graph.node_count { @is_sound_at(graph, node) }
+}
+
+// Each start's share begins at its value, and has a number for each route that goes on from it.
+spec fn are_starts_sound(graph: FlowGraph, tables: Tables, starts: Shares, values: [Int?]) -> Bool {
+  starts.reserved == 0
+    and values.size == graph.node_count
+    and (every share in starts.items {
+      tables.is_numbered(share.owner)
+        and share.size == tables.count_from(share.owner)
+        and share.owner < values.size
+        and values[share.owner] == share.first
+    })
+    and every node, value in values {
+      if value is not none {
+        any share in starts.items { share.owner == node }
+      }
+    }
+}
+
+// These edges lead from one node to the other, and none is cut.
+spec fn Numbering.goes_to(self, from: Int, edges: [Int], to: Int) -> Bool {
+  if edges.is_empty() { return from == to }
+  edge = edges[edges.size - 1]
+  0 <= edge < @graph.edges.size
+    and @graph.edges[edge].to == to
+    and not @is_cut(edge)
+    and @goes_to(from, edges[..edges.size - 1], @graph.edges[edge].from)
+}
+
+proof fn joins(numbering: Numbering, start: Int, edges: [Int], node: Int, rest: [Int]) {
+  require numbering.goes_to(start, edges, node)
+  claim numbering.is_way_on(start, edges + rest) == numbering.is_way_on(node, rest)
+
+  if edges.last() is some(edge) {
+    joins(
+      numbering,
+      start,
+      edges[..edges.size - 1],
+      numbering.graph.edges[edge].from,
+      [edge] + rest,
+    )
+  }
+}
+
+// The increments along a way on from a node add up to one of that node's numbers.
+proof fn sum_is_in_range(numbering: Numbering, node: Int, edges: [Int]) {
+  require numbering.tables.is_numbered(node) and numbering.is_way_on(node, edges)
+  claim 0 <= numbering.sum_of(edges) < numbering.tables.count_from(node)
+
+  if edges.first() is some(edge) and not numbering.is_cut(edge) {
+    sum_is_in_range(numbering, numbering.graph.edges[edge].to, edges[1..])
+  }
+}
+
+// The sum is in the share of the first edge.
+proof fn sum_is_in_share(numbering: Numbering, node: Int, edges: [Int]) {
+  require numbering.tables.is_numbered(node) and numbering.is_way_on(node, edges) and edges.size > 0
+  claim numbering.tables.forks[node] is some(fork) and any share in fork.items {
+    share.owner == edges[0] and share.has(numbering.sum_of(edges))
+  }
+
+  if not numbering.is_cut(edges[0]) {
+    sum_is_in_range(numbering, numbering.graph.edges[edges[0]].to, edges[1..])
+  }
+}
+
+proof fn sums_differ(numbering: Numbering, node: Int, a: [Int], b: [Int]) {
+  require numbering.tables.is_numbered(node)
+  require numbering.is_way_on(node, a) and numbering.is_way_on(node, b)
+  require numbering.sum_of(a) == numbering.sum_of(b)
+  claim a == b
+
+  if a.size > 0 { sum_is_in_share(numbering, node, a) }
+  if b.size > 0 { sum_is_in_share(numbering, node, b) }
+  prove a.first() == b.first()
+  if a.first() is some(edge) and not numbering.is_cut(edge) {
+    sums_differ(numbering, numbering.graph.edges[edge].to, a[1..], b[1..])
+  }
+}
+
+// No two routes have the same number.
+pub proof fn numbers_differ(numbering: Numbering, a: Route, b: Route) {
+  require numbering.is_route(a) and numbering.is_route(b)
+  require numbering.number_of(a) == numbering.number_of(b)
+  claim a == b
+
+  sum_is_in_range(numbering, a.start, a.edges)
+  sum_is_in_range(numbering, b.start, b.edges)
+  prove a.start == b.start
+  sums_differ(numbering, a.start, a.edges, b.edges)
+}
