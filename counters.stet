@@ -1,6 +1,8 @@
 // Places counters on few edges, and works out the other edges' counts from their readings.
 
-import ./flow { Edge, FlowGraph }
+part proofs/counters
+
+import ./flow { FlowGraph }
 import ./spanning { Branch }
 
 // Why expected traffic was refused. `negative` has the edge's number.
@@ -36,20 +38,57 @@ pub type Placement {
   counter_numbers: List<Int?>,
   tree: List<Branch>,
 }
+  claim spanning.grows_outward(@graph, @tree)
+  // Each edge has one counter or is in the tree, and never both.
+  claim @counter_numbers.size == @graph.edges.size
+  claim every counter, edge in @counters {
+    0 <= edge < @graph.edges.size and @counter_numbers[edge] == counter
+  }
+  claim every branch in @tree { @counter_numbers[branch.edge] is none }
+  claim every edge, number in @counter_numbers {
+    if number is some(counter) {
+      @counters.get(counter) == edge
+    } else {
+      any branch in @tree { branch.edge == edge }
+    }
+  }
 
 // Puts a counter on each edge that's outside a heaviest spanning tree, so that they're passed as
 // seldom as possible. `traffic` says how often each edge is expected to be taken, on any scale. A
 // bad guess only costs time, and never makes a count wrong.
 pub fn Placement.new(take graph: FlowGraph, traffic: [Int]) -> Placement fails TrafficError {
+  claim succeeds == (traffic.size == graph.edges.size and traffic.all(amount => amount >= 0))
+  claim if succeeds { result.graph == old graph }
+
   if traffic.size != graph.edges.size { fail :wrong_size }
   if traffic.find_where(amount => amount < 0) is some(edge) { fail :negative(edge) }
 
   tree = spanning.heaviest_tree(graph, traffic)
   var is_in_tree = List.filled(graph.edges.size, false)
-  for branch in tree { is_in_tree[branch.edge] = true }
+  for at, branch in tree {
+    invariant is_in_tree.size == graph.edges.size
+    invariant every edge, is_in in is_in_tree {
+      is_in == any i in 0..at { tree[i].edge == edge }
+    }
+
+    is_in_tree[branch.edge] = true
+  }
 
   var counters = List<Int>(), counter_numbers: List<Int?> = List.filled(graph.edges.size, none)
   for edge in 0..graph.edges.size {
+    invariant counter_numbers.size == graph.edges.size
+    invariant every counter, other in counters {
+      0 <= other < edge and counter_numbers[other] == counter
+    }
+
+    invariant every other, number in counter_numbers {
+      if number is some(counter) {
+        counters.get(counter) == other and not is_in_tree[other]
+      } else {
+        other >= edge or is_in_tree[other]
+      }
+    }
+
     if is_in_tree[edge] { continue }
     counter_numbers[edge] = counters.size
     counters.push(edge)
@@ -61,6 +100,8 @@ pub fn Placement.new(take graph: FlowGraph, traffic: [Int]) -> Placement fails T
 // The counter to add 1 to when a run takes this edge, if it has one.
 pub fn Placement.counter_on(self, edge: Int) -> Int? {
   require 0 <= edge < @graph.edges.size
+  claim every counter in 0..@counters.size { (result == counter) == (@counters[counter] == edge) }
+  claim if result is some(counter) { 0 <= counter < @counters.size }
 
   @counter_numbers[edge]
 }
@@ -68,16 +109,45 @@ pub fn Placement.counter_on(self, edge: Int) -> Int? {
 // How many times each edge was taken, given each counter's reading. Only read the counters when
 // every run that they've counted is complete, since an unfinished one can't always be noticed.
 pub fn Placement.reconstruct(self, readings: [Int]) -> List<Int> fails ReadingError {
+  claim every counts: List<Int> {
+    if @explains(counts, readings) { succeeds and result == counts }
+  }
+
+  claim never panics
+
   if readings.size != @counters.size { fail :wrong_size }
 
   var tally = Tally(@graph)
-  for counter, edge in @counters { tally.set(@graph.edges, edge, readings[counter]) }
+  for counter, edge in @counters {
+    invariant tally.adds_up(@graph)
+    invariant every other, number in @counter_numbers {
+      tally.counts[other]
+        == if number is some(done) and done < counter { readings[done] } else { 0 }
+    }
+
+    tally.set(@graph, edge, readings[counter])
+  }
 
   // Runs leave a branch's node as often as they arrive. Going from the leaves to the root, its
   // branch is the only edge there that isn't known yet, so that has to make up the difference.
-  for Branch { edge, node } in reverse @tree {
+  for at, Branch { edge, node } in reverse @tree {
+    invariant tally.adds_up(@graph)
+    invariant every i in 0..at { tally.counts[@tree[i].edge] == 0 }
+    invariant every counts: List<Int> {
+      if @explains(counts, readings) { @agree_outside(at, tally.counts, counts) }
+    }
+
+    prove every counts: List<Int> {
+      if @explains(counts, readings) {
+        counts[edge] == tally.surpluses[node] * if @graph.edges[edge].from == node { 1 } else { -1 }
+      }
+    } by {
+      surplus_differs_at(@graph, tally.counts, counts, node, edge)
+    }
+
+    proof surplus_is_bounded(@graph, tally.counts, node)
     surplus = tally.surpluses[node]
-    tally.set(@graph.edges, edge, if @graph.edges[edge].from == node { surplus } else { -surplus })
+    tally.set(@graph, edge, if @graph.edges[edge].from == node { surplus } else { -surplus })
   }
 
   tally.counts
@@ -91,13 +161,33 @@ type Tally {
 }
 
 fn Tally.new(graph: FlowGraph) -> Tally {
+  claim result.adds_up(graph) and result.counts.all(count => count == 0)
+
   Tally { counts: List.filled(graph.edges.size, 0), surpluses: List.filled(graph.node_count, 0) }
 }
 
 // Fills in the count of an edge that had none.
-fn Tally.set(edit self, edges: [Edge], edge: Int, count: i128) fails ReadingError {
+fn Tally.set(edit self, graph: FlowGraph, edge: Int, count: i128) fails ReadingError {
+  proved require @adds_up(graph) and 0 <= edge < @counts.size and @counts[edge] == 0
+  claim succeeds == (0 <= count <= Int.max_value())
+  claim if succeeds {
+    @adds_up(graph) and @counts == (old @counts).with_item_at(edge, Int(count))
+  }
+
+  claim never panics
+
   if count < 0 { fail :negative(edge) }
   @counts[edge] = Int.of(count) else fail :too_large(edge)
-  @surpluses[edges[edge].to] += count
-  @surpluses[edges[edge].from] -= count
+  prove every node in 0..graph.node_count {
+    surplus_at(graph, @counts, node)
+      == surplus_at(graph, old @counts, node) + count * direction(graph, edge, node)
+  } by {
+    surplus_differs_at(graph, old @counts, @counts, node, edge)
+  }
+
+  proof surplus_is_bounded(graph, old @counts, graph.edges[edge].to)
+  proof surplus_is_bounded(graph, old @counts, graph.edges[edge].from)
+
+  @surpluses[graph.edges[edge].to] += count
+  @surpluses[graph.edges[edge].from] -= count
 }

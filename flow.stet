@@ -98,3 +98,9 @@ pub fn FlowGraph.is_terminal(self, node: Int) -> Bool {
 
   node == @entry or @is_exit[node]
 }
+
+// These edges lead from `node` to an exit. Those that do so from the entry are a completed run.
+pub spec fn FlowGraph.completes_from(self, node: Int, edges: [Int]) -> Bool {
+  edge = edges.first() else return @is_exit.get(node) == true
+  @leaves(edge, node) and @completes_from(@edges[edge].to, edges[1..])
+}
