@@ -43,10 +43,15 @@ pub type Numbering {
 }
   claim @tables.is_sound(@graph)
   claim are_starts_sound(@graph, @tables, @starts, @start_values)
+  claim @start_values[@graph.entry] == 0
 
 // Numbers a graph's routes, or fails if there are more than `max_routes`.
 pub fn Numbering.new(take graph: FlowGraph, max_routes: RouteLimit = Int.max_value()) -> Numbering
     fails TooManyRoutes {
+  claim if succeeds {
+    result.graph == old graph and result.route_count() <= max_routes
+  }
+
   // No node that the entry leads to has more routes than the whole graph, so if any count
   // overflows, the graph has too many.
   too_many = TooManyRoutes { limit: max_routes }
@@ -121,7 +126,9 @@ fn Tables.number_node(
 // begins. Returns none if their count overflows.
 fn number_starts(graph: FlowGraph, tables: Tables) -> (Shares, List<Int?>)? {
   proved require tables.is_sound(graph)
-  claim if result is some((starts, values)) { are_starts_sound(graph, tables, starts, values) }
+  claim if result is some((starts, values)) {
+    are_starts_sound(graph, tables, starts, values) and values[graph.entry] == 0
+  }
 
   var nodes: List<Int> = [graph.entry]  // It's first, so that a run's sum begins at 0.
   for edge, step in tables.steps {
@@ -129,8 +136,13 @@ fn number_starts(graph: FlowGraph, tables: Tables) -> (Shares, List<Int?>)? {
   }
 
   var starts = Shares(reserved: 0), values: List<Int?> = List.filled(graph.node_count, none)
-  for node in nodes {
+  for at, node in nodes {
     invariant are_starts_sound(graph, tables, starts, values)
+    invariant if at == 0 {
+      starts.total == 0 and values[graph.entry] is none
+    } else {
+      values[graph.entry] == 0
+    }
 
     if values[node] is none { values[node] = try starts.add(node, tables.fork(node).total) }
   }

@@ -110,6 +110,8 @@ fn Numbering.edges_from(self, start: Int, number: Int) -> List<Int> {
 // takes. A cut edge ends a route, and then its number is returned. When the run stops at an exit,
 // the sum is the last route's number. Nothing checks that the edges join up.
 pub fn Numbering.follow(self, edit sum: Int, edge: Int) -> Int? {
+  require 0 <= edge < @graph.edges.size
+
   sum += @increment(edge)
   if not @is_cut(edge) { return none }
 
@@ -117,16 +119,58 @@ pub fn Numbering.follow(self, edit sum: Int, edge: Int) -> Int? {
   replace(edit sum, restart)
 }
 
+// The run's first `end` edges are the routes that have these numbers, one after another. Each route
+// starts at the node that the run had reached.
+pub spec fn Numbering.splits_into(self, run: [Int], end: Int, numbers: [Int]) -> Bool {
+  number = numbers.last() else return end == 0
+  any begin in 0..=end {
+    @has_route_at(run, begin, end, number) and @splits_into(run, begin, numbers[..numbers.size - 1])
+  }
+}
+
+spec fn Numbering.has_route_at(self, run: [Int], begin: Int, end: Int, number: Int) -> Bool {
+  start = @node_after(run, begin)
+  0 <= begin <= end <= run.size
+    and @is_way_on(start, run[begin..end])
+    and @start_value(start) is some(value)
+    and value + @sum_of(run[begin..end]) == number
+}
+
+// Where a run is after its first `count` edges.
+spec fn Numbering.node_after(self, run: [Int], count: Int) -> Int {
+  if run.get(count - 1) is some(edge) { @graph.edges.get(edge)?.to else -1 } else { @graph.entry }
+}
+
 // The numbers of the routes that make up a completed run, in order.
 pub fn Numbering.encode_run(self, run: [Int]) -> List<Int> fails RouteError {
+  claim succeeds == @graph.completes_from(@graph.entry, run)
+  claim if succeeds { @splits_into(run, run.size, result) }
+
   var numbers = List<Int>(), sum = 0, node = @graph.entry
+  spec var begin = 0
   for at, edge in run {
+    invariant 0 <= node < @graph.node_count and node == @node_after(run, at)
+    invariant @graph.completes_from(@graph.entry, run) == @graph.completes_from(node, run[at..])
+    invariant 0 <= begin <= at and @splits_into(run, begin, numbers)
+    invariant @goes_to(@node_after(run, begin), run[begin..at], node)
+    invariant @start_value(@node_after(run, begin)) is some(value)
+      and sum == value + @sum_of(run[begin..at])
+
+    proof joins(self, @node_after(run, begin), run[begin..at], node, [edge])
+    prove run[begin..at] + [edge] == run[begin..at + 1]
     if not @graph.leaves(edge, node) { fail :bad_step(at) }
-    if @follow(edit sum, edge) is some(number) { numbers.push(number) }
+    if @follow(edit sum, edge) is some(number) {
+      prove @has_route_at(run, begin, at + 1, number)
+      numbers.push(number)
+      spec begin = at + 1
+    }
+
     node = @graph.edges[edge].to
   }
 
   if not @graph.is_exit[node] { fail :unfinished }
+  proof joins(self, @node_after(run, begin), run[begin..], node, [])
+  prove @has_route_at(run, begin, run.size, sum)
   numbers.push(sum)
   numbers
 }
