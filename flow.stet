@@ -61,7 +61,7 @@ pub fn FlowGraph.new(node_count: Int, edges: [(Int, Int)], entry: Int, exits: [I
 }
 
 // For each node, the numbers of the edges that leave it, in order.
-pub fn FlowGraph.edges_by_source(self) -> List<List<Int>> {
+internal fn FlowGraph.edges_by_source(self) -> List<List<Int>> {
   claim result.size == @node_count
   claim every node, edges in result { @lists_edges_from(node, edges, @edges.size) }
 
@@ -77,7 +77,7 @@ pub fn FlowGraph.edges_by_source(self) -> List<List<Int>> {
 }
 
 // `edges` has just those of the first `count` edges that leave `node`, in order.
-pub spec fn FlowGraph.lists_edges_from(self, node: Int, edges: [Int], count: Int) -> Bool {
+internal spec fn FlowGraph.lists_edges_from(self, node: Int, edges: [Int], count: Int) -> Bool {
   (every edge in edges { edge < count and @leaves(edge, node) })
     and (every edge in 0..min(count, @edges.size) {
       if @edges[edge].from == node { edges.has(edge) }
@@ -88,12 +88,12 @@ pub spec fn FlowGraph.lists_edges_from(self, node: Int, edges: [Int], count: Int
 }
 
 // Whether the graph has an edge with this number, and it leaves `node`.
-pub fn FlowGraph.leaves(self, edge: Int, node: Int) -> Bool {
+internal fn FlowGraph.leaves(self, edge: Int, node: Int) -> Bool {
   0 <= edge < @edges.size and @edges[edge].from == node
 }
 
 // Whether a run can begin or stop at this node.
-pub fn FlowGraph.is_terminal(self, node: Int) -> Bool {
+internal fn FlowGraph.is_terminal(self, node: Int) -> Bool {
   require 0 <= node < @node_count
 
   node == @entry or @is_exit[node]
