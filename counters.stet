@@ -66,7 +66,6 @@ pub fn Placement.new(take graph: FlowGraph, traffic: [Int]) -> Placement fails T
   tree = spanning.heaviest_tree(graph, traffic)
   var is_in_tree = List.filled(graph.edges.size, false)
   for at, branch in tree {
-    invariant is_in_tree.size == graph.edges.size
     invariant every edge, is_in in is_in_tree {
       is_in == any i in 0..at { tree[i].edge == edge }
     }
@@ -76,11 +75,6 @@ pub fn Placement.new(take graph: FlowGraph, traffic: [Int]) -> Placement fails T
 
   var counters = List<Int>(), counter_numbers: List<Int?> = List.filled(graph.edges.size, none)
   for edge in 0..graph.edges.size {
-    invariant counter_numbers.size == graph.edges.size
-    invariant every counter, other in counters {
-      0 <= other < edge and counter_numbers[other] == counter
-    }
-
     invariant every other, number in counter_numbers {
       if number is some(counter) {
         counters.get(counter) == other and not is_in_tree[other]
@@ -119,7 +113,6 @@ pub fn Placement.reconstruct(self, readings: [Int]) -> List<Int> fails ReadingEr
 
   var tally = Tally(@graph)
   for counter, edge in @counters {
-    invariant tally.adds_up(@graph)
     invariant every other, number in @counter_numbers {
       tally.counts[other]
         == if number is some(done) and done < counter { readings[done] } else { 0 }
@@ -178,13 +171,8 @@ fn Tally.set(edit self, graph: FlowGraph, edge: Int, count: i128) fails ReadingE
 
   if count < 0 { fail :negative(edge) }
   @counts[edge] = Int.of(count) else fail :too_large(edge)
-  prove every node in 0..graph.node_count {
-    surplus_at(graph, @counts, node)
-      == surplus_at(graph, old @counts, node) + count * direction(graph, edge, node)
-  } by {
-    surplus_differs_at(graph, old @counts, @counts, node, edge)
-  }
 
+  // An i128 has room for the surplus at either end.
   proof surplus_is_bounded(graph, old @counts, graph.edges[edge].to)
   proof surplus_is_bounded(graph, old @counts, graph.edges[edge].from)
 

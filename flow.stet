@@ -67,7 +67,6 @@ internal fn FlowGraph.edges_by_source(self) -> List<List<Int>> {
 
   var leaving = List.filled(@node_count, List<Int>())
   for number, edge in @edges {
-    invariant leaving.size == @node_count
     invariant every node, edges in leaving { @lists_edges_from(node, edges, number) }
 
     leaving[edge.from].push(number)

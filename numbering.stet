@@ -102,7 +102,6 @@ fn Tables.number_node(
   var fork = Shares(reserved: if graph.is_exit[node] { 1 } else { 0 })
   for at, edge in leaving {
     invariant @steps.size == graph.edges.size and fork.items.size == at
-    invariant fork.reserved == if graph.is_exit[node] { 1 } else { 0 }
     invariant every other in 0..@steps.size {
       graph.edges[other].from == node or @steps[other] == (old @steps)[other]
     }
@@ -136,14 +135,7 @@ fn number_starts(graph: FlowGraph, tables: Tables) -> (Shares, List<Int?>)? {
   }
 
   var starts = Shares(reserved: 0), values: List<Int?> = List.filled(graph.node_count, none)
-  for at, node in nodes {
-    invariant are_starts_sound(graph, tables, starts, values)
-    invariant if at == 0 {
-      starts.total == 0 and values[graph.entry] is none
-    } else {
-      values[graph.entry] == 0
-    }
-
+  for node in nodes {
     if values[node] is none { values[node] = try starts.add(node, tables.fork(node).total) }
   }
 

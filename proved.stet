@@ -33,5 +33,4 @@ pub proof fn counts_are_exact(
   claim placement.reconstruct(readings) == counts
 
   counters.runs_balance(placement.graph, runs, counts)
-  prove placement.explains(counts, readings)
 }

@@ -147,20 +147,19 @@ pub fn Numbering.encode_run(self, run: [Int]) -> List<Int> fails RouteError {
   claim if succeeds { @splits_into(run, run.size, result) }
 
   var numbers = List<Int>(), sum = 0, node = @graph.entry
-  spec var begin = 0
+  spec var begin = 0  // Where the current route began in the run.
   for at, edge in run {
-    invariant 0 <= node < @graph.node_count and node == @node_after(run, at)
     invariant @graph.completes_from(@graph.entry, run) == @graph.completes_from(node, run[at..])
     invariant 0 <= begin <= at and @splits_into(run, begin, numbers)
+
+    // The current route has come this far without a cut edge, and the sum is its own.
     invariant @goes_to(@node_after(run, begin), run[begin..at], node)
     invariant @start_value(@node_after(run, begin)) is some(value)
       and sum == value + @sum_of(run[begin..at])
 
     proof joins(self, @node_after(run, begin), run[begin..at], node, [edge])
-    prove run[begin..at] + [edge] == run[begin..at + 1]
     if not @graph.leaves(edge, node) { fail :bad_step(at) }
     if @follow(edit sum, edge) is some(number) {
-      prove @has_route_at(run, begin, at + 1, number)
       numbers.push(number)
       spec begin = at + 1
     }
@@ -170,7 +169,6 @@ pub fn Numbering.encode_run(self, run: [Int]) -> List<Int> fails RouteError {
 
   if not @graph.is_exit[node] { fail :unfinished }
   proof joins(self, @node_after(run, begin), run[begin..], node, [])
-  prove @has_route_at(run, begin, run.size, sum)
   numbers.push(sum)
   numbers
 }

@@ -114,8 +114,6 @@ proof fn run_balances(
     fewer = all.with_item_at(edge, all[edge] - 1)
     surplus_differs_at(graph, fewer, all, node, edge)
     run_balances(graph, graph.edges[edge].to, run[1..], rest, fewer, node)
-  } else {
-    prove all == rest
   }
 }
 

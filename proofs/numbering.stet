@@ -87,6 +87,7 @@ spec fn Numbering.goes_to(self, from: Int, edges: [Int], to: Int) -> Bool {
     and @goes_to(from, edges[..edges.size - 1], @graph.edges[edge].from)
 }
 
+// Edges that lead to a node, with none cut, can be followed by any way on from there.
 proof fn joins(numbering: Numbering, start: Int, edges: [Int], node: Int, rest: [Int]) {
   require numbering.goes_to(start, edges, node)
   claim numbering.is_way_on(start, edges + rest) == numbering.is_way_on(node, rest)
@@ -132,7 +133,7 @@ proof fn sums_differ(numbering: Numbering, node: Int, a: [Int], b: [Int]) {
 
   if a.size > 0 { sum_is_in_share(numbering, node, a) }
   if b.size > 0 { sum_is_in_share(numbering, node, b) }
-  prove a.first() == b.first()
+  prove a.first() == b.first()  // Shares don't overlap, so the sum decides the first edge.
   if a.first() is some(edge) and not numbering.is_cut(edge) {
     sums_differ(numbering, numbering.graph.edges[edge].to, a[1..], b[1..])
   }
@@ -146,6 +147,6 @@ pub proof fn numbers_differ(numbering: Numbering, a: Route, b: Route) {
 
   sum_is_in_range(numbering, a.start, a.edges)
   sum_is_in_range(numbering, b.start, b.edges)
-  prove a.start == b.start
+  prove a.start == b.start  // The starts' shares don't overlap either.
   sums_differ(numbering, a.start, a.edges, b.edges)
 }
