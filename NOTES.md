@@ -16,3 +16,19 @@
 4. A graph with too many routes is refused, and no other is. A number never wraps around.
 5. Counters go on just the edges outside a heaviest spanning tree.
 6. Counts that are rebuilt from completed runs are the true counts, exactly.
+
+## Other rules
+- The cut edges are the back edges of a depth-first search from the entry, which tries each node's
+  edges in order. Edges that are listed in another order may give other numbers.
+- A loop's head has one set of routes, however many cut edges lead to it. If the entry is a head,
+  its routes have the same numbers the first time round as later.
+- A route may have no edges, if it starts at an exit.
+- An edge that the entry doesn't lead to has the increment 0, and isn't cut. Paths that end nowhere
+  aren't routes, and don't count toward the limit. A graph may have no routes at all.
+- A loop with no way out still has routes, which `follow` reports.
+- Among edges with equal traffic, the earlier ones go in the tree.
+- A part of the graph that isn't joined to the rest gets a spanning tree of its own. Edges that no
+  completed run can take may get counters like any others.
+- Negative traffic is refused.
+- A graph with no exit is refused, and so is one with more than 2^30 nodes or edges, which is the
+  most that Stet's `graph` package can search.
