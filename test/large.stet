@@ -1,9 +1,32 @@
 // Runs graphs of a million nodes or edges through every call. They're deep, wide or full of loops,
 // so that recursion or quadratic work would show.
 
+import graph { UnionFind }
 import pathprofile { FlowGraph, Numbering, Placement }
+import random
 
 const size = 1_000_000
+
+// The edges that Kruskal's method leaves out. The sort is stable, so ties stay in order.
+fn counters_by_kruskal(graph: FlowGraph, traffic: [Int]) -> List<Int> {
+  var groups = UnionFind(), counters = List<Int>()
+  for node, is_exit in graph.is_exit {
+    if is_exit { _ = groups.union(graph.entry, node) }
+  }
+
+  for edge in List.filled_by(traffic.size, edge => edge).sorted_by(edge => -traffic[edge]) {
+    if not groups.union(graph.edges[edge].from, graph.edges[edge].to) { counters.push(edge) }
+  }
+
+  counters.sorted()
+}
+
+fn checked_placement(name: Str, graph: FlowGraph) -> Placement {
+  traffic = List.filled_by(graph.edges.size, edge => edge * 7919 % 1009)
+  placement = Placement(graph, traffic)
+  if placement.counters != counters_by_kruskal(graph, traffic) { panic("{name}: wrong tree") }
+  placement
+}
 
 fn check(name: Str, graph: FlowGraph, route_count: Int, runs: [List<Int>]) {
   numbering = Numbering(graph)
@@ -22,7 +45,7 @@ fn check(name: Str, graph: FlowGraph, route_count: Int, runs: [List<Int>]) {
     for edge in run { counts[edge] += 1 }
   }
 
-  placement = Placement(graph, List.filled_by(graph.edges.size, edge => edge * 7919 % 1009))
+  placement = checked_placement(name, graph)
   readings = placement.counters.map(edge => counts[edge])
   if placement.reconstruct(readings) != counts { panic("{name}: wrong counts") }
 }
@@ -40,4 +63,9 @@ fn main() {
   check("loops", loops, size * (size + 3) / 2, [along.flat_map(edge => [size + edge, edge])])
 
   check("scattered nodes", FlowGraph(size, [(0, 1)], 0, [1]), 1, [[0]])
+
+  // This has many trees to choose from, and parts that aren't joined to the rest.
+  var rng = random.new(1)
+  tangle = List.filled_by(size, _ => (rng.below(size / 2), rng.below(size / 2)))
+  _ = checked_placement("a tangle", FlowGraph(size / 2, tangle, 0, [1, 2]))
 }

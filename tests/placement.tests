@@ -1,4 +1,5 @@
-// Checks where counters go against a model that tries every set of edges.
+// Checks where counters go against two models. One tries every set of edges, so it only suits small
+// graphs. The other is Kruskal's method, which gives the exact edges in a graph of any size.
 
 import pathprofile { FlowGraph, Placement }
 import random
@@ -16,8 +17,20 @@ fn is_forest(graph: FlowGraph, edges: [Int]) -> Bool {
   true
 }
 
+// Goes from the busiest edge to the quietest, and through ties in order. An edge gets a counter if
+// it would close a cycle with those that didn't.
+fn counters_by_kruskal(graph: FlowGraph, traffic: [Int]) -> List<Int> {
+  var tree = List<Int>(), counters = List<Int>()
+  for edge in List.filled_by(traffic.size, edge => edge).sorted_by(edge => (-traffic[edge], edge)) {
+    if is_forest(graph, tree + [edge]) { tree.push(edge) } else { counters.push(edge) }
+  }
+
+  counters.sorted()
+}
+
 fn check_against_model(graph: FlowGraph, traffic: [Int]) {
   placement = Placement(graph, traffic)
+  expect placement.counters == counters_by_kruskal(graph, traffic)
   edges = List.filled_by(graph.edges.size, edge => edge)
   for edge in edges {
     expect placement.counter_on(edge) == placement.counters.find(edge)
@@ -47,6 +60,24 @@ test "no tree is heavier or larger in a random graph" (seed: u32) {
     graph = random_graph(edit rng, 8, 9)
     check_against_model(graph, graph.edges.map(_ => rng.below(6)))
   }
+}
+
+test "a larger graph gets Kruskal's tree, however often traffic ties" (seed: u32) {
+  var rng = random.new(seed)
+  graph = random_graph(edit rng, 40, 80)
+  most = Int.max_value()
+  for (least, spread) in [(0, 1), (0, 3), (0, 1000), (0, most), (most - 2, 3)] {
+    traffic = graph.edges.map(_ => least + rng.below(spread))
+    expect Placement(graph, traffic).counters == counters_by_kruskal(graph, traffic)
+  }
+}
+
+test "of many parallel edges, the first of the busiest goes without a counter" {
+  graph = FlowGraph(3, List.filled(1000, (0, 1)) + [(1, 2)], 0, [2])
+  first = each(0, 15, 16, 17, 255, 256, 999)
+  traffic = List.filled_by(1000, edge => if edge >= first { 2 } else { 1 }) + [0]
+  expect Placement(graph, traffic).counters
+    == List.filled_by(1001, edge => edge).filter(edge => edge != first)
 }
 
 test "the busy edges of a loop go without counters" {
