@@ -34,17 +34,32 @@ fn ways_from(graph: FlowGraph, back: Set<Int>, node: Int) -> List<List<Int>> {
   ways
 }
 
-fn check_against_model(graph: FlowGraph) {
+// Checks which edges are cut and where routes start, and returns those edges and those nodes.
+fn check_cuts(graph: FlowGraph, numbering: Numbering) -> (Set<Int>, Set<Int>) {
   var seen = Set<Int>(), back = Set<Int>(), starts = Set.of([graph.entry])
   find_back_edges(graph, [graph.entry], edit seen, edit back)
   for edge in back { starts.add(graph.edges[edge].to) }
+  for number, edge in graph.edges {
+    expect numbering.is_cut(number) == back.has(number)
+    if not seen.has(edge.from) { expect numbering.increment(number) == 0 }
+  }
+
+  for node in 0..graph.node_count {
+    expect (numbering.start_value(node) is not none) == starts.has(node)
+  }
+
+  (back, starts)
+}
+
+fn check_against_model(graph: FlowGraph) {
+  numbering = Numbering(graph)
+  (back, starts) = check_cuts(graph, numbering)
   routes = starts.keys().flat_map(start => {
     ways_from(graph, back, start).map(edges => Route { start, edges })
   })
 
-  numbering = Numbering(graph, max_routes: routes.size)
   expect numbering.route_count() == routes.size
-  for edge in 0..graph.edges.size { expect numbering.is_cut(edge) == back.has(edge) }
+  expect Numbering(graph, max_routes: routes.size).route_count() == routes.size
   if routes.size > 0 {
     expect Numbering(graph, routes.size - 1) fails TooManyRoutes { .. }
   }
@@ -68,6 +83,20 @@ test "every tiny graph is numbered as the model says" {
 test "random graphs are numbered as the model says" (seed: u32) {
   var rng = random.new(seed)
   for _ in 0..10 { check_against_model(random_graph(edit rng, 9, 20)) }
+}
+
+test "graphs with too many routes to list are cut as the model says" (seed: u32) {
+  var rng = random.new(seed)
+  graph = random_graph(edit rng, 60, 120)
+  _ = check_cuts(graph, Numbering(graph))
+}
+
+test "an edge that the entry doesn't lead to adds nothing, and isn't cut" {
+  // Nodes 2 and 3 make a loop, with two ways out, that no run can get into.
+  numbering = Numbering(FlowGraph(4, [(0, 1), (2, 3), (3, 2), (3, 1), (3, 1), (2, 2)], 0, [1]))
+  edge = each(1..6)
+  expect numbering.increment(edge) == 0 and not numbering.is_cut(edge)
+  expect numbering.route_count() == 1 and numbering.start_value(2) is none
 }
 
 test "edges that aren't a route are refused" {
@@ -98,6 +127,25 @@ test "a run ends a route each time that it goes round a loop" {
   expect sum == 5
   expect numbering.encode_run([0, 1, 3, 4, 1, 2, 4, 5]) == [1, 3, 5]
   expect numbering.decode(3) == Route { start: 1, edges: [1, 2, 4] }
+}
+
+test "a run is followed exactly in the graph with the most routes" (number: Size) {
+  numbering = Numbering(FlowGraph(63, choices(62), 0, List.filled_by(63, node => node)))
+  for wanted in [number, 1 << 62, Int.max_value() - 1 - number, Int.max_value() - 1] {
+    route = numbering.decode(wanted) else panic("it's below the count")
+    var sum = 0
+    for edge in route.edges { expect numbering.follow(edit sum, edge) is none }
+    expect sum == wanted and numbering.encode_run(route.edges) == [wanted]
+  }
+}
+
+test "a loop is followed exactly when its head's numbers are huge" {
+  // Edge 120 goes back and edge 121 leads in, so the entry and the head each start 2^61 routes.
+  numbering = Numbering(FlowGraph(62, choices(60) + [(60, 0), (61, 0)], 61, [60]))
+  first_ways = List.filled_by(60, node => 2 * node)
+  last_ways = first_ways.map(edge => edge + 1)
+  run = [121] + last_ways + [120] + last_ways + [120] + first_ways
+  expect numbering.encode_run(run) == [(1 << 61) - 1, (1 << 62) - 1, 1 << 61]
 }
 
 test "a loop that has no way out still has numbered routes" {
