@@ -29,12 +29,21 @@ pub type FlowGraph {
   pub readonly is_exit: List<Bool>,
 }
   claim 0 <= @entry < @node_count and @is_exit.size == @node_count
+  claim @node_count <= max_size and @edges.size <= max_size
   claim every edge in @edges { 0 <= edge.from < @node_count and 0 <= edge.to < @node_count }
 
 // Makes a graph from (from, to) pairs. Any shape is allowed: parallel edges, loops of every kind,
 // edges into the entry or out of an exit, and nodes that no completed run can visit.
 pub fn FlowGraph.new(node_count: Int, edges: [(Int, Int)], entry: Int, exits: [Int]) -> FlowGraph
     fails GraphError {
+  claim succeeds
+    == (node_count <= 1 << 30
+      and edges.size <= 1 << 30
+      and 0 <= entry < node_count
+      and exits.size > 0
+      and (every exit in exits { 0 <= exit < node_count })
+      and every ends in edges { 0 <= ends.0 < node_count and 0 <= ends.1 < node_count })
+
   claim if succeeds {
     result.node_count == node_count and result.entry == entry and result.edges.size == edges.size
   }
@@ -46,6 +55,9 @@ pub fn FlowGraph.new(node_count: Int, edges: [(Int, Int)], entry: Int, exits: [I
   claim if succeeds {
     every node in 0..node_count { result.is_exit[node] == exits.has(node) }
   }
+
+  claim never panics
+  claim terminates
 
   if node_count > max_size or edges.size > max_size { fail :too_large }
   if not 0 <= entry < node_count { fail :bad_entry(entry) }
