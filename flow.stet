@@ -115,3 +115,39 @@ pub spec fn FlowGraph.completes_from(self, node: Int, edges: [Int]) -> Bool {
   edge = edges.first() else return @is_exit.get(node) == true
   @leaves(edge, node) and @completes_from(@edges[edge].to, edges[1..])
 }
+
+// These edges join up, and lead from one node to the other.
+pub spec fn FlowGraph.is_walk(self, from: Int, edges: [Int], to: Int) -> Bool {
+  edge = edges.last() else return from == to
+  0 <= edge < @edges.size
+    and @edges[edge].to == to
+    and @is_walk(from, edges[..edges.size - 1], @edges[edge].from)
+}
+
+// Unlike a list that code holds, this may be any length.
+pub spec data Walk { edges: List<Int> }
+
+// Whether a run can get from one node to the other. Each node leads to itself.
+pub spec fn FlowGraph.leads_to(self, from: Int, to: Int) -> Bool {
+  opaque
+
+  any walk: Walk { @is_walk(from, walk.edges, to) }
+}
+
+internal proof fn walk_leads_to(graph: FlowGraph, from: Int, walk: Walk, to: Int) {
+  require graph.is_walk(from, walk.edges, to)
+  claim graph.leads_to(from, to)
+}
+
+internal proof fn leads_on(graph: FlowGraph, from: Int, edge: Int) {
+  require 0 <= edge < graph.edges.size and graph.leads_to(from, graph.edges[edge].from)
+  claim graph.leads_to(from, graph.edges[edge].to)
+
+  prove every walk: Walk {
+    if graph.is_walk(from, walk.edges, graph.edges[edge].from) {
+      graph.leads_to(from, graph.edges[edge].to)
+    }
+  } by {
+    walk_leads_to(graph, from, Walk { edges: walk.edges + [edge] }, graph.edges[edge].to)
+  }
+}

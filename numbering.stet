@@ -9,8 +9,8 @@
 
 part routes, proofs/numbering
 
-import graph { Graph }
 import ./flow { FlowGraph }
+import ./search { Search }
 import ./shares { Share, Shares }
 
 pub type RouteLimit = Int where it >= 0
@@ -55,20 +55,16 @@ pub fn Numbering.new(take graph: FlowGraph, max_routes: RouteLimit = Int.max_val
   // No node that the entry leads to has more routes than the whole graph, so if any count
   // overflows, the graph has too many.
   too_many = TooManyRoutes { limit: max_routes }
-  tables = Tables.of(graph) else fail too_many
+  tables = Tables.of(graph, Search(graph)) else fail too_many
   (starts, start_values) = number_starts(graph, tables) else fail too_many
   if starts.total > max_routes { fail too_many }
   Numbering { graph, tables, starts, start_values }
 }
 
 // Numbers every node that the entry leads to. Returns none if a count overflows.
-fn Tables.of(graph: FlowGraph) -> Tables? {
+fn Tables.of(graph: FlowGraph, search: Search) -> Tables? {
+  proved require search.is_of(graph)
   claim if result is some(tables) { tables.is_sound(graph) }
-
-  leaving = graph.edges_by_source()
-  successors = Graph.of(leaving, (edit out, edges) => {
-    for edge in edges { out.add(graph.edges[edge].to) }
-  })
 
   var tables = Tables {
     forks: List.filled(graph.node_count, none),
@@ -76,11 +72,10 @@ fn Tables.of(graph: FlowGraph) -> Tables? {
     ranks: proof_only(List.filled(graph.node_count, 0)),
   }
 
-  // allow(slow-guard): its loop is over the one start
-  for rank, node in successors.postorder([graph.entry]) {
+  for rank, node in search.order {
     invariant tables.is_sound(graph) and tables.ranks_are_below(rank)
 
-    if not tables.number_node(graph, node, leaving[node], proof_only(rank)) { return none }
+    if not tables.number_node(graph, node, search.leaving[node], proof_only(rank)) { return none }
   }
 
   tables
