@@ -44,6 +44,7 @@ pub type Numbering {
   claim @tables.is_sound(@graph)
   claim are_starts_sound(@graph, @tables, @starts, @start_values)
   claim @start_values[@graph.entry] == 0
+  claim @tables.covers(@graph) and @tables.has_starts(@graph, @start_values)
 
 // Numbers a graph's routes, or fails if there are more than `max_routes`.
 pub fn Numbering.new(take graph: FlowGraph, max_routes: RouteLimit = Int.max_value()) -> Numbering
@@ -51,6 +52,9 @@ pub fn Numbering.new(take graph: FlowGraph, max_routes: RouteLimit = Int.max_val
   claim if succeeds {
     result.graph == old graph and result.route_count() <= max_routes
   }
+
+  claim never panics
+  claim terminates
 
   // No node that the entry leads to has more routes than the whole graph, so if any count
   // overflows, the graph has too many.
@@ -64,7 +68,11 @@ pub fn Numbering.new(take graph: FlowGraph, max_routes: RouteLimit = Int.max_val
 // Numbers every node that the entry leads to. Returns none if a count overflows.
 fn Tables.of(graph: FlowGraph, search: Search) -> Tables? {
   proved require search.is_of(graph)
-  claim if result is some(tables) { tables.is_sound(graph) }
+  claim if result is some(tables) {
+    tables.is_sound(graph) and tables.follows(graph, search, search.order.size)
+  }
+
+  claim never panics
 
   var tables = Tables {
     forks: List.filled(graph.node_count, none),
@@ -74,6 +82,7 @@ fn Tables.of(graph: FlowGraph, search: Search) -> Tables? {
 
   for rank, node in search.order {
     invariant tables.is_sound(graph) and tables.ranks_are_below(rank)
+    invariant tables.follows(graph, search, rank)
 
     if not tables.number_node(graph, node, search.leaving[node], proof_only(rank)) { return none }
   }
@@ -93,6 +102,22 @@ fn Tables.number_node(
   proved require @is_sound(graph) and @ranks_are_below(rank) and rank >= 0
   proved require graph.lists_edges_from(node, leaving, graph.edges.size)
   claim if result { @is_sound(graph) and @ranks_are_below(rank + 1) }
+  claim if result {
+    @forks[node] is not none
+      and every other in 0..@forks.size { other == node or @forks[other] == (old @forks)[other] }
+  }
+
+  claim if result {
+    every edge, ends in graph.edges {
+      if ends.from == node {
+        @steps[edge].is_cut == ((old @forks)[ends.to] is none)
+      } else {
+        @steps[edge] == (old @steps)[edge]
+      }
+    }
+  }
+
+  claim never panics
 
   var fork = Shares(reserved: if graph.is_exit[node] { 1 } else { 0 })
   for at, edge in leaving {
@@ -103,6 +128,10 @@ fn Tables.number_node(
 
     invariant every i in 0..at {
       fork.items[i].owner == leaving[i] and @is_edge_share(graph, fork.items[i])
+    }
+
+    invariant every i in 0..at {
+      @steps[leaving[i]].is_cut == (@forks[graph.edges[leaving[i]].to] is none)
     }
 
     // In postorder, a target is only unnumbered if the search came through it to get here.
@@ -119,18 +148,32 @@ fn Tables.number_node(
 // Shares all the routes among the nodes where one can start, and lists where each node's share
 // begins. Returns none if their count overflows.
 fn number_starts(graph: FlowGraph, tables: Tables) -> (Shares, List<Int?>)? {
-  proved require tables.is_sound(graph)
+  proved require tables.is_sound(graph) and tables.covers(graph)
   claim if result is some((starts, values)) {
-    are_starts_sound(graph, tables, starts, values) and values[graph.entry] == 0
+    are_starts_sound(graph, tables, starts, values)
+      and values[graph.entry] == 0
+      and tables.has_starts(graph, values)
   }
+
+  claim never panics
 
   var nodes: List<Int> = [graph.entry]  // It's first, so that a run's sum begins at 0.
   for edge, step in tables.steps {
+    invariant nodes.size > 0 and nodes[0] == graph.entry
+    invariant every node in nodes { tables.is_start(graph, node) }
+    invariant every done in 0..edge {
+      if tables.steps[done].is_cut { nodes.has(graph.edges[done].to) }
+    }
+
     if step.is_cut { nodes.push(graph.edges[edge].to) }
   }
 
   var starts = Shares(reserved: 0), values: List<Int?> = List.filled(graph.node_count, none)
-  for node in nodes {
+  for at, node in nodes {
+    invariant are_starts_sound(graph, tables, starts, values)
+    invariant if at == 0 { starts.total == 0 } else { values[graph.entry] == 0 }
+    invariant every other, value in values { (value is not none) == nodes[..at].has(other) }
+
     if values[node] is none { values[node] = try starts.add(node, tables.fork(node).total) }
   }
 

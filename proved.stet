@@ -19,6 +19,26 @@ pub proof fn encode_undoes_decode(numbers: Numbering, number: Int) {
   claim numbers.decode(number) is some(route) and numbers.encode(route) == number
 }
 
+// Routes start at the entry and at the targets of cut edges, and nowhere else.
+pub proof fn starts_are_the_entry_and_heads(numbers: Numbering, node: Int) {
+  claim (numbers.start_value(node) is not none)
+    == (node == numbers.graph.entry
+      or any edge, ends in numbers.graph.edges { ends.to == node and numbers.is_cut(edge) })
+}
+
+// Only an edge on a loop is cut.
+pub proof fn cut_edges_close_loops(numbers: Numbering, edge: Int) {
+  require 0 <= edge < numbers.graph.edges.size and numbers.is_cut(edge)
+  claim numbers.graph.leads_to(numbers.graph.edges[edge].to, numbers.graph.edges[edge].from)
+}
+
+// An edge that no run can take has the increment 0, and isn't cut.
+pub proof fn unreached_edges_do_nothing(numbers: Numbering, edge: Int) {
+  require 0 <= edge < numbers.graph.edges.size
+  require not numbers.graph.leads_to(numbers.graph.entry, numbers.graph.edges[edge].from)
+  claim numbers.increment(edge) == 0 and not numbers.is_cut(edge)
+}
+
 // If each counter has counted its edge in some completed runs, every edge's count comes out right.
 pub proof fn counts_are_exact(
   placement: Placement,

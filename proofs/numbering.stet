@@ -60,6 +60,48 @@ spec fn Tables.is_sound(self, graph: FlowGraph) -> Bool {
   @fits(graph) and every node in 0..graph.node_count { @is_sound_at(graph, node) }
 }
 
+// Just the search's first `count` nodes are numbered. Their edges are cut unless they lead to an
+// earlier node, and the other nodes' edges are untouched.
+spec fn Tables.follows(self, graph: FlowGraph, search: Search, count: Int) -> Bool {
+  @fits(graph)
+    and search.ranks.size == graph.node_count
+    and (every node, rank in search.ranks { @is_numbered(node) == (0 <= rank < count) })
+    and every edge, ends in graph.edges {
+      if @is_numbered(ends.from) {
+        @steps[edge].is_cut == (search.ranks[ends.to] >= search.ranks[ends.from])
+      } else {
+        @steps[edge] == Step {}
+      }
+    }
+}
+
+// Just the nodes that the entry leads to are numbered, and only edges on their loops are cut.
+spec fn Tables.covers(self, graph: FlowGraph) -> Bool {
+  @fits(graph)
+    and @is_numbered(graph.entry)
+    and (every node in 0..graph.node_count {
+      if @is_numbered(node) { graph.leads_to(graph.entry, node) }
+    })
+    and every edge, ends in graph.edges {
+      if @is_numbered(ends.from) {
+        @is_numbered(ends.to) and (not @steps[edge].is_cut or graph.leads_to(ends.to, ends.from))
+      } else {
+        @steps[edge] == Step {}
+      }
+    }
+}
+
+// Whether this node is the entry or a cut edge's target.
+spec fn Tables.is_start(self, graph: FlowGraph, node: Int) -> Bool {
+  node == graph.entry or any edge, ends in graph.edges {
+    ends.to == node and edge < @steps.size and @steps[edge].is_cut
+  }
+}
+
+spec fn Tables.has_starts(self, graph: FlowGraph, values: [Int?]) -> Bool {
+  every node, value in values { (value is not none) == @is_start(graph, node) }
+}
+
 // Each start's share begins at its value, and has a number for each route that goes on from it.
 spec fn are_starts_sound(graph: FlowGraph, tables: Tables, starts: Shares, values: [Int?]) -> Bool {
   starts.reserved == 0
