@@ -7,11 +7,12 @@
 // An edge that closes a loop is cut: it ends its route, and the next route starts at its target,
 // which is the loop's head. The entry and the heads share all the numbers, as a node's edges do.
 
-part routes, proofs/numbering
+part routes, proofs/numbering, proofs/refusal
 
 import ./flow { FlowGraph }
 import ./search { Search }
 import ./shares { Share, Shares }
+import ./totals { route_total, routes_from }
 
 pub type RouteLimit = Int where it >= 0
 
@@ -49,8 +50,16 @@ pub type Numbering {
 // Numbers a graph's routes, or fails if there are more than `max_routes`.
 pub fn Numbering.new(take graph: FlowGraph, max_routes: RouteLimit = Int.max_value()) -> Numbering
     fails TooManyRoutes {
+  spec total = route_total(old graph, Search(old graph))
+
   claim if succeeds {
     result.graph == old graph and result.route_count() <= max_routes
+  }
+
+  claim if total <= max_routes {
+    succeeds and result.route_count() == total
+  } else {
+    fails TooManyRoutes { limit: max_routes }
   }
 
   claim never panics
@@ -59,7 +68,9 @@ pub fn Numbering.new(take graph: FlowGraph, max_routes: RouteLimit = Int.max_val
   // No node that the entry leads to has more routes than the whole graph, so if any count
   // overflows, the graph has too many.
   too_many = TooManyRoutes { limit: max_routes }
-  tables = Tables.of(graph, Search(graph)) else fail too_many
+  search = Search(graph)
+  tables = Tables.of(graph, search) else fail too_many
+  proof totals_agree(graph, search, tables)
   (starts, start_values) = number_starts(graph, tables) else fail too_many
   if starts.total > max_routes { fail too_many }
   Numbering { graph, tables, starts, start_values }
@@ -69,8 +80,12 @@ pub fn Numbering.new(take graph: FlowGraph, max_routes: RouteLimit = Int.max_val
 fn Tables.of(graph: FlowGraph, search: Search) -> Tables? {
   proved require search.is_of(graph)
   claim if result is some(tables) {
-    tables.is_sound(graph) and tables.follows(graph, search, search.order.size)
+    tables.is_sound(graph)
+      and tables.follows(graph, search, search.order.size)
+      and tables.has_true_counts(graph, search)
   }
+
+  claim if result is none { route_total(graph, search) > Int.max_value() }
 
   claim never panics
 
@@ -82,8 +97,10 @@ fn Tables.of(graph: FlowGraph, search: Search) -> Tables? {
 
   for rank, node in search.order {
     invariant tables.is_sound(graph) and tables.ranks_are_below(rank)
-    invariant tables.follows(graph, search, rank)
+    invariant tables.follows(graph, search, rank) and tables.has_true_counts(graph, search)
 
+    proof next_count_is_true(graph, search, tables, rank)
+    proof totals.node_has_no_more(graph, search, node)
     if not tables.number_node(graph, node, search.leaving[node], proof_only(rank)) { return none }
   }
 
@@ -101,6 +118,10 @@ fn Tables.number_node(
   require 0 <= node < @forks.size and @forks[node] is none
   proved require @is_sound(graph) and @ranks_are_below(rank) and rank >= 0
   proved require graph.lists_edges_from(node, leaving, graph.edges.size)
+  spec count = (old self).count_by(graph, node, leaving)
+
+  claim result == (count <= Int.max_value())
+  claim if result { @count_from(node) == count }
   claim if result { @is_sound(graph) and @ranks_are_below(rank + 1) }
   claim if result {
     @forks[node] is not none
@@ -134,6 +155,10 @@ fn Tables.number_node(
       @steps[leaving[i]].is_cut == (@forks[graph.edges[leaving[i]].to] is none)
     }
 
+    invariant fork.total == (old self).count_by(graph, node, leaving[..at])
+
+    proof later_edges_add(old self, graph, node, leaving, at + 1)
+
     // In postorder, a target is only unnumbered if the search came through it to get here.
     onward = @forks[graph.edges[edge].to]?.total
     increment = fork.add(edge, onward else 1) else return false
@@ -149,6 +174,8 @@ fn Tables.number_node(
 // begins. Returns none if their count overflows.
 fn number_starts(graph: FlowGraph, tables: Tables) -> (Shares, List<Int?>)? {
   proved require tables.is_sound(graph) and tables.covers(graph)
+  claim (result is none) == (tables.count_all(graph) > Int.max_value())
+  claim if result is some((starts, _)) { starts.total == tables.count_all(graph) }
   claim if result is some((starts, values)) {
     are_starts_sound(graph, tables, starts, values)
       and values[graph.entry] == 0
@@ -173,10 +200,14 @@ fn number_starts(graph: FlowGraph, tables: Tables) -> (Shares, List<Int?>)? {
     invariant are_starts_sound(graph, tables, starts, values)
     invariant if at == 0 { starts.total == 0 } else { values[graph.entry] == 0 }
     invariant every other, value in values { (value is not none) == nodes[..at].has(other) }
+    invariant starts.total == tables.count_started(values, values.size)
 
+    proof one_more_start(tables, values, node, starts.total, values.size)
+    proof started_among_all(graph, tables, values.with_item_at(node, starts.total))
     if values[node] is none { values[node] = try starts.add(node, tables.fork(node).total) }
   }
 
+  proof started_among_all(graph, tables, values)
   (starts, values)
 }
 

@@ -21,6 +21,12 @@ spec fn are_ranks_of(order: [Int], ranks: [Int]) -> Bool {
     }
 }
 
+pub spec fn Search.rank(self, node: Int) -> Int {
+  claim result >= -1
+
+  @ranks.get(node) else -1
+}
+
 // The search found the entry and all that it leads to, and nothing else. An edge's target comes
 // before its source, unless the edge is on a loop.
 pub spec fn Search.is_of(self, graph: FlowGraph) -> Bool {
