@@ -116,6 +116,14 @@ pub spec fn FlowGraph.completes_from(self, node: Int, edges: [Int]) -> Bool {
   @leaves(edge, node) and @completes_from(@edges[edge].to, edges[1..])
 }
 
+// The first edge leaves the entry, and each of the others leaves the node that the last one
+// reached.
+pub spec fn FlowGraph.is_run(self, edges: [Int]) -> Bool {
+  (every edge in edges { 0 <= edge < @edges.size }) and every at, edge in edges {
+    @edges[edge].from == if at == 0 { @entry } else { @edges[edges[at - 1]].to }
+  }
+}
+
 // These edges join up, and lead from one node to the other.
 pub spec fn FlowGraph.is_walk(self, from: Int, edges: [Int], to: Int) -> Bool {
   edge = edges.last() else return from == to

@@ -19,6 +19,37 @@ pub proof fn encode_undoes_decode(numbers: Numbering, number: Int) {
   claim numbers.decode(number) is some(route) and numbers.encode(route) == number
 }
 
+// Follows a run as a profiler would, whether or not it's complete. No call panics, so the sum never
+// overflows. Each number decodes to the edges since the last one, and so does the sum at an exit.
+pub fn live_runs_decode(numbers: Numbering, run: [Int]) -> Bool {
+  proved require numbers.graph.is_run(run)
+  claim result
+  claim never panics
+  claim terminates
+
+  var sum = 0, node = numbers.graph.entry, route = Route { start: node, edges: [] }
+  for at, edge in run {
+    invariant node
+      == if at == 0 { numbers.graph.entry } else { numbers.graph.edges[run[at - 1]].to }
+    invariant numbers.is_under_way(route, node) and route.edges.size <= at
+    invariant sum == numbers.number_of(route) and numbers.has_room(sum, node)
+
+    proof numbering.may_end(numbers, route, node, [edge])
+    route.edges.push(edge)
+    node = numbers.graph.edges[edge].to
+    if numbers.follow(edit sum, edge) is some(number) {
+      proof decode_undoes_encode(numbers, route)
+      if numbers.decode(number) != route { return false }
+      route = Route { start: node, edges: [] }
+    }
+  }
+
+  if not numbers.graph.is_exit[node] { return true }
+  proof numbering.may_end(numbers, route, node, [])
+  proof decode_undoes_encode(numbers, route)
+  numbers.decode(sum) == route
+}
+
 // Routes start at the entry and at the targets of cut edges, and nowhere else.
 pub proof fn starts_are_the_entry_and_heads(numbers: Numbering, node: Int) {
   claim (numbers.start_value(node) is not none)

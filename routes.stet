@@ -141,16 +141,26 @@ spec fn Numbering.node_after(self, run: [Int], count: Int) -> Int {
   if run.get(count - 1) is some(edge) { @graph.edges.get(edge)?.to else -1 } else { @graph.entry }
 }
 
+spec fn Numbering.ends_route(self, edge: Int) -> Bool {
+  0 <= edge < @graph.edges.size and @is_cut(edge)
+}
+
 // The numbers of the routes that make up a completed run, in order.
 pub fn Numbering.encode_run(self, run: [Int]) -> List<Int> fails RouteError {
   claim succeeds == @graph.completes_from(@graph.entry, run)
   claim if succeeds { @splits_into(run, run.size, result) }
+  claim if succeeds { result.size == 1 + run.count(edge => @ends_route(edge)) }
+  claim never panics
+  claim terminates
 
   var numbers = List<Int>(), sum = 0, node = @graph.entry
   spec var begin = 0  // Where the current route began in the run.
   for at, edge in run {
     invariant @graph.completes_from(@graph.entry, run) == @graph.completes_from(node, run[at..])
     invariant 0 <= begin <= at and @splits_into(run, begin, numbers)
+
+    invariant numbers.size == run[..at].count(done => @ends_route(done))
+    invariant @has_room(sum, node)
 
     // The current route has come this far without a cut edge, and the sum is its own.
     invariant @goes_to(@node_after(run, begin), run[begin..at], node)

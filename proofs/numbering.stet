@@ -129,6 +129,24 @@ spec fn Numbering.goes_to(self, from: Int, edges: [Int], to: Int) -> Bool {
     and @goes_to(from, edges[..edges.size - 1], @graph.edges[edge].from)
 }
 
+// However a route goes on from this node, adding its increments to the sum gives a route's number.
+internal spec fn Numbering.has_room(self, sum: Int, node: Int) -> Bool {
+  @tables.is_numbered(node) and 0 <= sum <= @route_count() - @tables.count_from(node)
+}
+
+// The route has a proper start, and has come as far as `node` without a cut edge.
+internal spec fn Numbering.is_under_way(self, route: Route, node: Int) -> Bool {
+  @start_value(route.start) is not none and @goes_to(route.start, route.edges, node)
+}
+
+// A route that's under way may stop at an exit, or end with a cut edge.
+pub proof fn may_end(numbering: Numbering, route: Route, node: Int, rest: [Int]) {
+  require numbering.is_under_way(route, node)
+  claim numbering.is_way_on(route.start, route.edges + rest) == numbering.is_way_on(node, rest)
+
+  joins(numbering, route.start, route.edges, node, rest)
+}
+
 // Edges that lead to a node, with none cut, can be followed by any way on from there.
 proof fn joins(numbering: Numbering, start: Int, edges: [Int], node: Int, rest: [Int]) {
   require numbering.goes_to(start, edges, node)
