@@ -53,12 +53,22 @@ pub type Placement {
     }
   }
 
+// Whether the edges without counters are a heaviest spanning tree for this traffic.
+pub spec fn Placement.has_heaviest_tree(self, traffic: [Int]) -> Bool {
+  spanning.is_heaviest(@graph, traffic, @tree)
+}
+
 // Puts a counter on each edge that's outside a heaviest spanning tree, so that they're passed as
 // seldom as possible. `traffic` says how often each edge is expected to be taken, on any scale. A
 // bad guess only costs time, and never makes a count wrong.
 pub fn Placement.new(take graph: FlowGraph, traffic: [Int]) -> Placement fails TrafficError {
   claim succeeds == (traffic.size == graph.edges.size and traffic.all(amount => amount >= 0))
-  claim if succeeds { result.graph == old graph }
+  claim if succeeds {
+    result.graph == old graph and result.has_heaviest_tree(traffic)
+  }
+
+  claim never panics
+  claim terminates
 
   if traffic.size != graph.edges.size { fail :wrong_size }
   if traffic.find_where(amount => amount < 0) is some(edge) { fail :negative(edge) }
