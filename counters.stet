@@ -44,6 +44,7 @@ pub type Placement {
   claim every counter, edge in @counters {
     0 <= edge < @graph.edges.size and @counter_numbers[edge] == counter
   }
+  claim every counter in 1..@counters.size { @counters[counter - 1] < @counters[counter] }
   claim every branch in @tree { @counter_numbers[branch.edge] is none }
   claim every edge, number in @counter_numbers {
     if number is some(counter) {
@@ -85,6 +86,8 @@ pub fn Placement.new(take graph: FlowGraph, traffic: [Int]) -> Placement fails T
 
   var counters = List<Int>(), counter_numbers: List<Int?> = List.filled(graph.edges.size, none)
   for edge in 0..graph.edges.size {
+    invariant every counted in counters { counted < edge }
+    invariant every counter in 1..counters.size { counters[counter - 1] < counters[counter] }
     invariant every other, number in counter_numbers {
       if number is some(counter) {
         counters.get(counter) == other and not is_in_tree[other]
@@ -106,6 +109,7 @@ pub fn Placement.counter_on(self, edge: Int) -> Int? {
   require 0 <= edge < @graph.edges.size
   claim every counter in 0..@counters.size { (result == counter) == (@counters[counter] == edge) }
   claim if result is some(counter) { 0 <= counter < @counters.size }
+  claim never panics
 
   @counter_numbers[edge]
 }
@@ -117,12 +121,22 @@ pub fn Placement.reconstruct(self, readings: [Int]) -> List<Int> fails ReadingEr
     if @explains(counts, readings) { succeeds and result == counts }
   }
 
+  // Whatever the readings, no count is negative, and a counted edge's count is its reading.
+  claim if succeeds {
+    result.size == @graph.edges.size
+      and readings.size == @counters.size
+      and (every count in result { count >= 0 })
+      and every counter, edge in @counters { result[edge] == readings[counter] }
+  }
+
   claim never panics
+  claim terminates
 
   if readings.size != @counters.size { fail :wrong_size }
 
   var tally = Tally(@graph)
   for counter, edge in @counters {
+    invariant every count in tally.counts { count >= 0 }
     invariant every other, number in @counter_numbers {
       tally.counts[other]
         == if number is some(done) and done < counter { readings[done] } else { 0 }
@@ -134,7 +148,8 @@ pub fn Placement.reconstruct(self, readings: [Int]) -> List<Int> fails ReadingEr
   // Runs leave a branch's node as often as they arrive. Going from the leaves to the root, its
   // branch is the only edge there that isn't known yet, so that has to make up the difference.
   for at, Branch { edge, node } in reverse @tree {
-    invariant tally.adds_up(@graph)
+    invariant tally.adds_up(@graph) and every count in tally.counts { count >= 0 }
+    invariant every counter, counted in @counters { tally.counts[counted] == readings[counter] }
     invariant every i in 0..at { tally.counts[@tree[i].edge] == 0 }
     invariant every counts: List<Int> {
       if @explains(counts, readings) { @agree_outside(at, tally.counts, counts) }

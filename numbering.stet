@@ -221,6 +221,7 @@ pub fn Numbering.route_count(self) -> Int { @starts.total }
 // What to add to the sum when a run takes this edge.
 pub fn Numbering.increment(self, edge: Int) -> Int {
   require 0 <= edge < @graph.edges.size
+  claim never panics
 
   @tables.steps[edge].increment
 }
@@ -228,10 +229,15 @@ pub fn Numbering.increment(self, edge: Int) -> Int {
 // Whether this edge closes a loop, and so is the last edge of any route that takes it.
 pub fn Numbering.is_cut(self, edge: Int) -> Bool {
   require 0 <= edge < @graph.edges.size
+  claim never panics
 
   @tables.steps[edge].is_cut
 }
 
 // What the sum is when a route starts at this node. That's 0 for the entry, and none for anything
 // but the entry or the target of a cut edge.
-pub fn Numbering.start_value(self, node: Int) -> Int? { try @start_values.get(node) }
+pub fn Numbering.start_value(self, node: Int) -> Int? {
+  claim never panics
+
+  try @start_values.get(node)
+}

@@ -45,6 +45,7 @@ pub fn Numbering.encode(self, route: Route) -> Int fails RouteError {
   claim succeeds == @is_route(route)
   claim if succeeds { result == @number_of(route) and 0 <= result < @route_count() }
   claim never panics
+  claim terminates
 
   var sum = @start_value(route.start) else fail :bad_start
   var node = route.start, is_over = false
