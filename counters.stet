@@ -86,8 +86,6 @@ pub fn Placement.new(take graph: FlowGraph, traffic: [Int]) -> Placement fails T
 
   var counters = List<Int>(), counter_numbers: List<Int?> = List.filled(graph.edges.size, none)
   for edge in 0..graph.edges.size {
-    invariant every counted in counters { counted < edge }
-    invariant every counter in 1..counters.size { counters[counter - 1] < counters[counter] }
     invariant every other, number in counter_numbers {
       if number is some(counter) {
         counters.get(counter) == other and not is_in_tree[other]
@@ -136,7 +134,6 @@ pub fn Placement.reconstruct(self, readings: [Int]) -> List<Int> fails ReadingEr
 
   var tally = Tally(@graph)
   for counter, edge in @counters {
-    invariant every count in tally.counts { count >= 0 }
     invariant every other, number in @counter_numbers {
       tally.counts[other]
         == if number is some(done) and done < counter { readings[done] } else { 0 }
@@ -149,7 +146,6 @@ pub fn Placement.reconstruct(self, readings: [Int]) -> List<Int> fails ReadingEr
   // branch is the only edge there that isn't known yet, so that has to make up the difference.
   for at, Branch { edge, node } in reverse @tree {
     invariant tally.adds_up(@graph) and every count in tally.counts { count >= 0 }
-    invariant every counter, counted in @counters { tally.counts[counted] == readings[counter] }
     invariant every i in 0..at { tally.counts[@tree[i].edge] == 0 }
     invariant every counts: List<Int> {
       if @explains(counts, readings) { @agree_outside(at, tally.counts, counts) }

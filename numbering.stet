@@ -151,13 +151,7 @@ fn Tables.number_node(
       fork.items[i].owner == leaving[i] and @is_edge_share(graph, fork.items[i])
     }
 
-    invariant every i in 0..at {
-      @steps[leaving[i]].is_cut == (@forks[graph.edges[leaving[i]].to] is none)
-    }
-
     invariant fork.total == (old self).count_by(graph, node, leaving[..at])
-
-    proof later_edges_add(old self, graph, node, leaving, at + 1)
 
     // In postorder, a target is only unnumbered if the search came through it to get here.
     onward = @forks[graph.edges[edge].to]?.total
@@ -197,8 +191,6 @@ fn number_starts(graph: FlowGraph, tables: Tables) -> (Shares, List<Int?>)? {
 
   var starts = Shares(reserved: 0), values: List<Int?> = List.filled(graph.node_count, none)
   for at, node in nodes {
-    invariant are_starts_sound(graph, tables, starts, values)
-    invariant if at == 0 { starts.total == 0 } else { values[graph.entry] == 0 }
     invariant every other, value in values { (value is not none) == nodes[..at].has(other) }
     invariant starts.total == tables.count_started(values, values.size)
 

@@ -59,7 +59,6 @@ pub fn Search.new(graph: FlowGraph) -> Search {
   var is_seen = List.filled(graph.node_count, false)
   is_seen[graph.entry] = true
   spec var ranks = List.filled(graph.node_count, -1)
-  proof flow.walk_leads_to(graph, graph.entry, Walk { edges: [] }, graph.entry)
   while not path.is_empty() {
     invariant is_seen.size == graph.node_count and ranks.size == graph.node_count
     invariant are_ranks_of(order, ranks) and is_seen[graph.entry]
@@ -113,11 +112,8 @@ pub fn Search.new(graph: FlowGraph) -> Search {
     edge = leaving[node][tried]
     to = graph.edges[edge].to
     if not is_seen[to] {
-      proof flow.walk_leads_to(graph, to, Walk { edges: [] }, to)
       proof flow.leads_on(graph, graph.entry, edge)
-      prove every visit in path { graph.leads_to(visit.node, to) } by {
-        flow.leads_on(graph, visit.node, edge)
-      }
+      prove every visit in path { graph.leads_to(visit.node, to) }
 
       is_seen[to] = true
       path.push(Visit { node: to })

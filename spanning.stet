@@ -154,11 +154,6 @@ fn Frontier.add_edges_of(edit self, node: Int, is_joined: [Bool], weights: [Int]
 
   neighbors = @network.successors(node)
   for at, edge in @network.out_edges(node) {
-    invariant @is_in_order(weights)
-    invariant every other in 0..weights.size {
-      if (old self).has(other) { @has(other) }
-    }
-
     invariant every i in 0..at { is_joined[neighbors[i]] or @has(@network.out_edges(node)[i]) }
 
     if is_joined[neighbors[at]] { continue }

@@ -66,13 +66,9 @@ pub proof fn routes_add_up(
       + leaving.sum(edge => routes_along(graph, search, edge))
   decreases count
 
-  if count == 0 {
-    prove leaving.first() is none
-  } else if graph.edges[count - 1].from == node {
-    prove leaving.size > 0 and leaving[leaving.size - 1] == count - 1
-    routes_add_up(graph, search, node, leaving[..leaving.size - 1], count - 1)
-  } else {
-    routes_add_up(graph, search, node, leaving, count - 1)
+  if count > 0 {
+    earlier = if graph.edges[count - 1].from == node { leaving.size - 1 } else { leaving.size }
+    routes_add_up(graph, search, node, leaving[..earlier], count - 1)
   }
 }
 
@@ -89,7 +85,6 @@ proof fn start_has_no_more(graph: FlowGraph, search: Search, node: Int) {
 
   nodes = range_list(0, graph.node_count)
   sum_without(nodes, node, other => routes_starting_at(graph, search, other))
-  prove nodes.without(node).sum(other => routes_starting_at(graph, search, other)) >= 0
 }
 
 // A walk's last edge either goes back, so that routes start where it ends, or comes from a node
@@ -102,7 +97,6 @@ proof fn walk_end_has_no_more(graph: FlowGraph, search: Search, edges: [Int], no
   if edges.last() is some(edge) {
     walk_end_has_no_more(graph, search, edges[..edges.size - 1], graph.edges[edge].from)
     edge_has_no_more(graph, search, edge, graph.edges.size)
-    prove goes_back(graph, search, edge) or search.rank(node) < search.rank(graph.edges[edge].from)
   }
 }
 

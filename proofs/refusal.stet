@@ -22,11 +22,6 @@ spec fn Tables.count_by(self, graph: FlowGraph, node: Int, edges: [Int]) -> Int 
     + edges.sum(edge => @count_along(graph, edge))
 }
 
-proof fn later_edges_add(tables: Tables, graph: FlowGraph, node: Int, edges: [Int], count: Int) {
-  require 0 <= count <= edges.size
-  claim tables.count_by(graph, node, edges[..count]) <= tables.count_by(graph, node, edges)
-}
-
 proof fn next_count_is_true(graph: FlowGraph, search: Search, tables: Tables, rank: Int) {
   require search.is_of(graph) and 0 <= rank < search.order.size
   require tables.follows(graph, search, rank) and tables.has_true_counts(graph, search)
@@ -36,11 +31,6 @@ proof fn next_count_is_true(graph: FlowGraph, search: Search, tables: Tables, ra
   claim tables.count_by(graph, node, search.leaving[node]) == routes_from(graph, search, node)
 
   totals.routes_add_up(graph, search, node, search.leaving[node], graph.edges.size)
-  sum_same(
-    search.leaving[node],
-    edge => tables.count_along(graph, edge),
-    edge => totals.routes_along(graph, search, edge),
-  )
 }
 
 // The counts of all the starts.
@@ -77,18 +67,6 @@ proof fn started_among_all(graph: FlowGraph, tables: Tables, values: [Int?]) {
   claim if tables.has_starts(graph, values) {
     tables.count_started(values, values.size) == tables.count_all(graph)
   }
-
-  prove every count in 0..=values.size {
-    tables.count_started(values, count)
-      <= range_list(0, count).sum(node => tables.count_if_start(graph, node))
-  }
-
-  prove every count in 0..=values.size {
-    if tables.has_starts(graph, values) {
-      tables.count_started(values, count)
-        == range_list(0, count).sum(node => tables.count_if_start(graph, node))
-    }
-  }
 }
 
 proof fn totals_agree(graph: FlowGraph, search: Search, tables: Tables) {
@@ -97,10 +75,4 @@ proof fn totals_agree(graph: FlowGraph, search: Search, tables: Tables) {
   claim tables.count_all(graph) == route_total(graph, search)
 
   prove every edge, step in tables.steps { step.is_cut == totals.goes_back(graph, search, edge) }
-
-  sum_same(
-    range_list(0, graph.node_count),
-    node => tables.count_if_start(graph, node),
-    node => totals.routes_starting_at(graph, search, node),
-  )
 }

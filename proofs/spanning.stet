@@ -56,17 +56,11 @@ proof fn fits_under_caps(
     ends = graph.edges[edge]
     other = if ends.from == node { ends.to } else { ends.from }
     gap = if places[other] < places[node] { places[node] - 1 } else { places[node] }
-    prove 0 <= gap < caps.size and crosses(graph, places, edge, gap)
+
+    // The edge crosses that gap, so its cap pays for the edge.
+    prove crosses(graph, places, edge, gap) and worth(edge) <= caps[gap]
 
     closed = places.map(place => if place > gap { place - 1 } else { place })
-    prove every each_edge in 0..graph.edges.size {
-      every left in 0..caps.size - 1 {
-        crosses(graph, closed, each_edge, left)
-          == crosses(graph, places, each_edge, if left < gap { left } else { left + 1 })
-      }
-    }
-
-    prove stand_apart(graph, forest[..forest.size - 1], closed)
     fits_under_caps(graph, forest[..forest.size - 1], closed, caps.without(gap), worth)
   }
 }
@@ -115,8 +109,6 @@ proof fn is_worth_most(
 
   caps = picks.map(pick => if pick >= 0 { worth(pick) } else { 0 })
   prove caps.sum() == picks.filter(pick => pick >= 0).sum(pick => worth(pick))
-  prove tree.map(branch => branch.edge).sum(pick => worth(pick))
-    == tree.sum(branch => worth(branch.edge))
   fits_under_caps(graph, forest, places, caps, worth)
 }
 
