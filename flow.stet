@@ -100,12 +100,15 @@ internal spec fn FlowGraph.lists_edges_from(self, node: Int, edges: [Int], count
 
 // Whether the graph has an edge with this number, and it leaves `node`.
 internal fn FlowGraph.leaves(self, edge: Int, node: Int) -> Bool {
+  claim result == (@edges.get(edge) is some(ends) and ends.from == node)
+
   0 <= edge < @edges.size and @edges[edge].from == node
 }
 
 // Whether a run can begin or stop at this node.
 internal fn FlowGraph.is_terminal(self, node: Int) -> Bool {
   require 0 <= node < @node_count
+  claim result == (node == @entry or @completes_from(node, []))
 
   node == @entry or @is_exit[node]
 }
