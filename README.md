@@ -64,26 +64,61 @@ wrong counts with no error.
 Each call takes about linear time. Calls that take one edge's number panic if there's no such edge.
 
 ## What's proved
-For every graph that's accepted:
+`FlowGraph` accepts just the valid graphs of up to 2^30 nodes and edges, and keeps them as given.
+For every such graph:
+
+**Numbering**
 - No two routes have the same number, and the numbers are exactly 0 to one less than the count.
   A route's number is its start value plus its edges' increments.
 - Decoding a route's number gives back the same start and edges. `encode` accepts just the routes,
   and `decode` just their numbers.
-- `encode_run` accepts just the completed runs, and gives the numbers of routes that join up to make
-  that run. It gets them from `follow`.
-- A graph with more than `max_routes` routes is never numbered.
+- A graph is refused if it has more than `max_routes` routes, and never otherwise.
+- Routes start at the entry and at cut edges' targets, and nowhere else. Only an edge on a loop is
+  cut. An edge that the entry doesn't lead to has the increment 0, and isn't cut.
+- Along any run from the entry, complete or not, `follow` never panics and its sum never overflows.
+  Each number that it returns decodes to the edges since the last one, and so does the sum at an
+  exit.
+- `encode_run` accepts just the completed runs. It gives the numbers of routes that join up to make
+  that run, with one for each cut edge and one more.
+
+**Counters**
+- `Placement` accepts any traffic that has a number for each edge, with none negative. Its
+  `counters` are in order, and `counter_on` agrees with them.
+- The edges without counters are a heaviest spanning tree, with the entry and the exits taken as one
+  node. They make no cycle, and no set of edges that makes none is larger or has more traffic. Among
+  edges that tie, the earlier ones go in the tree.
 - Given the readings of any completed runs, `reconstruct` returns every edge's true count, if each
   of those fits in an Int. That holds whatever traffic was expected.
-- `encode`, `decode` and `reconstruct` never panic. For the other calls, the proofs are about
-  those that return.
+- Whatever the readings, it never returns a negative count, or one that differs from its reading.
+
+**Every call returns**
+- `FlowGraph`, `Numbering`, `Placement`, `encode`, `encode_run`, `decode` and `reconstruct` return
+  or fail with their error, for any input. They never panic or loop forever.
+- `increment`, `is_cut` and `counter_on` never panic for an edge that exists, and `start_value`
+  never does at all.
+
+### Where the proofs stop
+- They assume that memory doesn't run out, and the claims of Stet's std and `graph` packages.
+- Routes, and so their count, are defined by the edges that are cut. Which of a loop's edges gets
+  cut is only tested. The count that decides a refusal is worked out in totals.stet, with no
+  overflow, and it's proved to be the number of routes for every graph that's accepted.
+- "No cycle" is defined as edges that can be listed so that each adds a new leaf.
+- They say nothing of `follow` on edges that don't join up, or on a sum that it didn't produce.
+  It may then give a wrong number or panic.
+
+The laws about several calls are in proved.stet. `stet prove --list-claims` lists the claims.
+
+## What's checked at run time
+`increment`, `is_cut`, `follow` and `counter_on` panic if there's no such edge. `follow` panics
+rather than let a misused sum wrap around.
 
 ## What's only tested
-- That the cut edges are just those that close loops, that their targets and the entry are just
-  where routes start, and that no graph within the limit is refused. These are compared with a model
-  that lists every route, and tried at 2^63 - 1 routes and one more.
-- That the edges without counters are a heaviest spanning tree, against a search of every set of
-  edges.
-- That the other calls don't panic on valid input, and which error a bad input gets.
+- That the cut edges are the back edges of a depth-first search that tries edges in order. They're
+  compared with a recursive search, and the search's order with the `graph` package's.
+- Which of its numbers each route gets, on a few examples.
+- Which error a bad graph, route, traffic or reading gets, and what each message says.
 - That graphs of a million nodes work (test/large.stet).
 
-The models are run on every graph of three nodes without parallel edges, and on random larger ones.
+The proved rules are also tested against models that list every route, try every set of edges, and
+count every step of a run. Those run on every graph of three nodes without parallel edges, and on
+random larger ones. The tree is compared with Kruskal's on graphs of up to a million edges.
