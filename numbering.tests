@@ -28,6 +28,14 @@ test "a caller's limit is the most routes that are allowed" {
   expect Numbering(while_loop(), max_routes: 5) fails TooManyRoutes { limit: 5 }
 }
 
+test "every graph has more routes than a negative limit, even one that has none" {
+  limit = each(-1, Int.min_value())
+  no_routes = FlowGraph(2, [], 0, [1])
+  expect Numbering(no_routes, max_routes: 0).route_count() == 0
+  expect Numbering(no_routes, max_routes: limit) fails TooManyRoutes { limit }
+  expect Numbering(diamond(), max_routes: limit) fails TooManyRoutes { limit }
+}
+
 test "2^63 - 1 routes are numbered, and one more is refused" {
   // With an exit at every node there are 1 + 2 + 4 + … + 2^62 routes.
   exits = List.filled_by(63, node => node)
