@@ -1,7 +1,33 @@
 // Laws about several calls. This file is only here for its proofs.
 
 import ./counters { Placement }
+import ./flow { FlowGraph }
 import ./numbering { Numbering, Route }
+
+// A function's own `never panics` leaves out the arguments that a `require` or a parameter's type
+// rules out. These call each function as a user would, with any numbers at all.
+pub fn graphs_take_any_input(node_count: Int, edges: [(Int, Int)], entry: Int, exits: [Int]) {
+  claim never panics
+
+  _ = FlowGraph(node_count, edges, entry, exits) catch _ {}
+}
+
+pub fn numbering_takes_any_input(graph: FlowGraph, limit: Int, number: Int, edges: [Int]) {
+  claim never panics
+
+  numbers = Numbering(graph, limit) catch _ { return }
+  _ = numbers.start_value(number)
+  _ = numbers.decode(number)
+  _ = numbers.encode(Route { start: number, edges }) catch _ {}
+  _ = numbers.encode_run(edges) catch _ {}
+}
+
+pub fn placement_takes_any_input(graph: FlowGraph, traffic: [Int], readings: [Int]) {
+  claim never panics
+
+  placement = Placement(graph, traffic) catch _ { return }
+  _ = placement.reconstruct(readings) catch _ {}
+}
 
 // Decoding a route's number gives that route back.
 pub proof fn decode_undoes_encode(numbers: Numbering, route: Route) {
