@@ -14,8 +14,6 @@ import ./search { Search }
 import ./shares { Share, Shares }
 import ./totals { route_total, routes_from }
 
-pub type RouteLimit = Int where it >= 0
-
 pub data TooManyRoutes { limit: Int }
 
 TooManyRoutes is Shown {
@@ -48,7 +46,7 @@ pub type Numbering {
   claim @tables.covers(@graph) and @tables.has_starts(@graph, @start_values)
 
 // Numbers a graph's routes, or fails if there are more than `max_routes`.
-pub fn Numbering.new(take graph: FlowGraph, max_routes: RouteLimit = Int.max_value()) -> Numbering
+pub fn Numbering.new(take graph: FlowGraph, max_routes: Int = Int.max_value()) -> Numbering
     fails TooManyRoutes {
   spec total = route_total(old graph, Search(old graph))
 

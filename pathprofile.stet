@@ -11,7 +11,6 @@ pub type Edge = flow.Edge
 pub type GraphError = flow.GraphError
 
 pub type Numbering = numbering.Numbering
-pub type RouteLimit = numbering.RouteLimit
 pub type TooManyRoutes = numbering.TooManyRoutes
 pub type Route = numbering.Route
 pub type RouteError = numbering.RouteError
