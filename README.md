@@ -79,7 +79,7 @@ For every such graph:
   Each number that it returns decodes to the edges since the last one, and so does the sum at an
   exit.
 - `encode_run` accepts just the completed runs. It gives the numbers of routes that join up to make
-  that run, with one for each cut edge and one more.
+  that run. One ends at each cut edge, and the last stops at the exit.
 
 **Counters**
 - `Placement` accepts any traffic that has a number for each edge, with none negative. Its

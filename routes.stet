@@ -120,12 +120,23 @@ pub fn Numbering.follow(self, edit sum: Int, edge: Int) -> Int? {
   replace(edit sum, restart)
 }
 
-// The run's first `end` edges are the routes that have these numbers, one after another. Each route
-// starts at the node that the run had reached.
-pub spec fn Numbering.splits_into(self, run: [Int], end: Int, numbers: [Int]) -> Bool {
+// The run is the routes that have these numbers, one after another. Each starts at the node that
+// the run had reached. The last stops at an exit, and the others end with a cut edge.
+pub spec fn Numbering.splits_into(self, run: [Int], numbers: [Int]) -> Bool {
+  number = numbers.last() else return false
+  any begin in 0..=run.size {
+    @has_route_at(run, begin, run.size, number)
+      and (every at in begin..run.size { not @ends_route(run[at]) })
+      and @is_cut_into(run, begin, numbers[..numbers.size - 1])
+  }
+}
+
+// The run's first `end` edges are the routes that have these numbers, and each ends with a cut
+// edge.
+spec fn Numbering.is_cut_into(self, run: [Int], end: Int, numbers: [Int]) -> Bool {
   number = numbers.last() else return end == 0
-  any begin in 0..=end {
-    @has_route_at(run, begin, end, number) and @splits_into(run, begin, numbers[..numbers.size - 1])
+  run.get(end - 1) is some(edge) and @ends_route(edge) and any begin in 0..end {
+    @has_route_at(run, begin, end, number) and @is_cut_into(run, begin, numbers[..numbers.size - 1])
   }
 }
 
@@ -149,7 +160,7 @@ spec fn Numbering.ends_route(self, edge: Int) -> Bool {
 // The numbers of the routes that make up a completed run, in order.
 pub fn Numbering.encode_run(self, run: [Int]) -> List<Int> fails RouteError {
   claim succeeds == @graph.completes_from(@graph.entry, run)
-  claim if succeeds { @splits_into(run, run.size, result) }
+  claim if succeeds { @splits_into(run, result) }
   claim if succeeds { result.size == 1 + run.count(edge => @ends_route(edge)) }
   claim never panics
   claim terminates
@@ -158,8 +169,8 @@ pub fn Numbering.encode_run(self, run: [Int]) -> List<Int> fails RouteError {
   spec var begin = 0  // Where the current route began in the run.
   for at, edge in run {
     invariant @graph.completes_from(@graph.entry, run) == @graph.completes_from(node, run[at..])
-    invariant 0 <= begin <= at and @splits_into(run, begin, numbers)
-
+    invariant 0 <= begin <= at and @is_cut_into(run, begin, numbers)
+    invariant every done in begin..at { not @ends_route(run[done]) }
     invariant numbers.size == run[..at].count(done => @ends_route(done))
     invariant @has_room(sum, node)
 

@@ -129,6 +129,15 @@ test "a run ends a route each time that it goes round a loop" {
   expect numbering.decode(3) == Route { start: 1, edges: [1, 2, 4] }
 }
 
+test "a run that passes an exit at a loop's head only stops there at its end" {
+  numbering = Numbering(FlowGraph(2, [(0, 1), (1, 1)], 0, [1]))
+  expect numbering.encode_run([0, 1, 1]).filter_map(number => numbering.decode(number)) == [
+    Route { start: 0, edges: [0, 1] },
+    Route { start: 1, edges: [1] },
+    Route { start: 1, edges: [] },
+  ]
+}
+
 test "a run is followed exactly in the graph with the most routes" (number: Size) {
   numbering = Numbering(FlowGraph(63, choices(62), 0, List.filled_by(63, node => node)))
   for wanted in [number, 1 << 62, Int.max_value() - 1 - number, Int.max_value() - 1] {
@@ -177,5 +186,9 @@ test "a run's numbers decode to the edges that it took" (seed: u32) {
     }
 
     expect edges == run
+
+    var sum = 0
+    live = run.filter_map(edge => numbering.follow(edit sum, edge))
+    expect numbering.encode_run(run) == live + [sum]
   }
 }
