@@ -76,8 +76,8 @@ For every such graph:
 - Routes start at the entry and at cut edges' targets, and nowhere else. Only an edge on a loop is
   cut. An edge that the entry doesn't lead to has the increment 0, and isn't cut.
 - Along any run from the entry, complete or not, `follow` never panics and its sum never overflows.
-  Each number that it returns decodes to the edges since the last one, and so does the sum at an
-  exit.
+  It returns a number at just the cut edges. Each decodes to the edges since the last one, and so
+  does the sum at an exit.
 - `encode_run` accepts just the completed runs. It gives the numbers of routes that join up to make
   that run. One ends at each cut edge, and the last stops at the exit.
 

@@ -112,6 +112,7 @@ fn Numbering.edges_from(self, start: Int, number: Int) -> List<Int> {
 // the sum is the last route's number. Nothing checks that the edges join up.
 pub fn Numbering.follow(self, edit sum: Int, edge: Int) -> Int? {
   require 0 <= edge < @graph.edges.size
+  claim (result is not none) == @is_cut(edge)
 
   sum += @increment(edge)
   if not @is_cut(edge) { return none }
