@@ -61,7 +61,8 @@ either stops at an exit or ends with a cut edge. So a run is a series of routes.
 Read the counters only when every run that they've counted is complete. An unfinished run can give
 wrong counts with no error.
 
-Each call takes about linear time. Calls that take one edge's number panic if there's no such edge.
+Each call takes about linear time. Time and memory grow with `node_count`, even for nodes that no
+edge uses. Calls that take one edge's number panic if there's no such edge.
 
 ## What's proved
 `FlowGraph` accepts just the valid graphs of up to 2^30 nodes and edges, and keeps them as given.
@@ -102,6 +103,9 @@ For every such graph:
 - Routes, and so their count, are defined by the edges that are cut. Which of a loop's edges gets
   cut is only tested. The count that decides a refusal is worked out in totals.stet, with no
   overflow, and it's proved to be the number of routes for every graph that's accepted.
+- If a loop has two ways in, listing the edges in another order may cut it elsewhere. That can
+  change the count, and so whether the graph is refused.
+- Readings that no completed runs could give aren't always refused.
 - "No cycle" is defined as edges that can be listed so that each adds a new leaf.
 - They say nothing of `follow` on edges that don't join up, or on a sum that it didn't produce.
   It may then give a wrong number or panic.
@@ -116,6 +120,7 @@ rather than let a misused sum wrap around.
 - That the cut edges are the back edges of a depth-first search that tries edges in order. They're
   compared with a recursive search, and the search's order with the `graph` package's.
 - Which of its numbers each route gets, on a few examples.
+- That the limit is 2^63 - 1 if you leave it out.
 - Which error a bad graph, route, traffic or reading gets, and what each message says.
 - That graphs of a million nodes work (test/large.stet).
 
