@@ -9,6 +9,7 @@
 
 part routes, proofs/numbering, proofs/refusal
 
+import ./cuts { are_valid, of_loops }
 import ./flow { FlowGraph }
 import ./search { Search }
 import ./shares { Share, Shares }
@@ -48,7 +49,7 @@ pub type Numbering {
 // Numbers a graph's routes, or fails if there are more than `max_routes`.
 pub fn Numbering.new(take graph: FlowGraph, max_routes: Int = Int.max_value()) -> Numbering
     fails TooManyRoutes {
-  spec total = route_total(old graph, Search(old graph))
+  spec total = route_total(old graph, Search(old graph), of_loops(old graph, Search(old graph)))
 
   claim if succeeds {
     result.graph == old graph and result.route_count() <= max_routes
@@ -67,23 +68,24 @@ pub fn Numbering.new(take graph: FlowGraph, max_routes: Int = Int.max_value()) -
   // overflows, the graph has too many.
   too_many = TooManyRoutes { limit: max_routes }
   search = Search(graph)
-  tables = Tables.of(graph, search) else fail too_many
-  proof totals_agree(graph, search, tables)
+  cuts = of_loops(graph, search)
+  tables = Tables.of(graph, search, cuts) else fail too_many
+  proof totals_agree(graph, search, cuts, tables)
   (starts, start_values) = number_starts(graph, tables) else fail too_many
   if starts.total > max_routes { fail too_many }
   Numbering { graph, tables, starts, start_values }
 }
 
 // Numbers every node that the entry leads to. Returns none if a count overflows.
-fn Tables.of(graph: FlowGraph, search: Search) -> Tables? {
-  proved require search.is_of(graph)
+fn Tables.of(graph: FlowGraph, search: Search, cuts: [Bool]) -> Tables? {
+  proved require search.is_of(graph) and are_valid(graph, search, cuts)
   claim if result is some(tables) {
     tables.is_sound(graph)
-      and tables.follows(graph, search, search.order.size)
-      and tables.has_true_counts(graph, search)
+      and tables.follows(graph, search, cuts, search.order.size)
+      and tables.has_true_counts(graph, search, cuts)
   }
 
-  claim if result is none { route_total(graph, search) > Int.max_value() }
+  claim if result is none { route_total(graph, search, cuts) > Int.max_value() }
 
   claim never panics
 
@@ -95,11 +97,14 @@ fn Tables.of(graph: FlowGraph, search: Search) -> Tables? {
 
   for rank, node in search.order {
     invariant tables.is_sound(graph) and tables.ranks_are_below(rank)
-    invariant tables.follows(graph, search, rank) and tables.has_true_counts(graph, search)
+    invariant tables.follows(graph, search, cuts, rank)
+      and tables.has_true_counts(graph, search, cuts)
 
-    proof next_count_is_true(graph, search, tables, rank)
-    proof totals.node_has_no_more(graph, search, node)
-    if not tables.number_node(graph, node, search.leaving[node], proof_only(rank)) { return none }
+    proof next_count_is_true(graph, search, cuts, tables, rank)
+    proof totals.node_has_no_more(graph, search, cuts, node)
+    if not tables.number_node(graph, cuts, node, search.leaving[node], proof_only(rank)) {
+      return none
+    }
   }
 
   tables
@@ -109,6 +114,7 @@ fn Tables.of(graph: FlowGraph, search: Search) -> Tables? {
 fn Tables.number_node(
   edit self,
   graph: FlowGraph,
+  cuts: [Bool],
   node: Int,
   leaving: [Int],
   rank: ProofOnly<Int>,
@@ -116,7 +122,9 @@ fn Tables.number_node(
   require 0 <= node < @forks.size and @forks[node] is none
   proved require @is_sound(graph) and @ranks_are_below(rank) and rank >= 0
   proved require graph.lists_edges_from(node, leaving, graph.edges.size)
-  spec count = (old self).count_by(graph, node, leaving)
+  proved require cuts.size == graph.edges.size
+  proved require every edge in leaving { cuts[edge] or @is_numbered(graph.edges[edge].to) }
+  spec count = (old self).count_by(graph, cuts, node, leaving)
 
   claim result == (count <= Int.max_value())
   claim if result { @count_from(node) == count }
@@ -129,7 +137,7 @@ fn Tables.number_node(
   claim if result {
     every edge, ends in graph.edges {
       if ends.from == node {
-        @steps[edge].is_cut == ((old @forks)[ends.to] is none)
+        @steps[edge].is_cut == cuts[edge]
       } else {
         @steps[edge] == (old @steps)[edge]
       }
@@ -146,15 +154,17 @@ fn Tables.number_node(
     }
 
     invariant every i in 0..at {
-      fork.items[i].owner == leaving[i] and @is_edge_share(graph, fork.items[i])
+      fork.items[i].owner == leaving[i]
+        and @is_edge_share(graph, fork.items[i])
+        and @steps[leaving[i]].is_cut == cuts[leaving[i]]
     }
 
-    invariant fork.total == (old self).count_by(graph, node, leaving[..at])
+    invariant fork.total == (old self).count_by(graph, cuts, node, leaving[..at])
 
-    // In postorder, a target is only unnumbered if the search came through it to get here.
-    onward = @forks[graph.edges[edge].to]?.total
-    increment = fork.add(edge, onward else 1) else return false
-    @steps[edge] = Step { increment, is_cut: onward is none }
+    // In postorder, a target is only unnumbered if its edge closes a loop, and so is cut.
+    size = if cuts[edge] { 1 } else { @fork(graph.edges[edge].to).total }
+    increment = fork.add(edge, size) else return false
+    @steps[edge] = Step { increment, is_cut: cuts[edge] }
   }
 
   @forks[node] = fork

@@ -1,5 +1,5 @@
 // A depth-first search from the entry, which decides the order that nodes are numbered in, and so
-// which edges are cut. The `graph` package has one too, but that isn't proved to list each node
+// which edges close loops. The `graph` package has one too, but that isn't proved to list each node
 // just once, or only the nodes that it can reach, and the numbering relies on both.
 
 import ./flow { FlowGraph, Walk }
@@ -10,11 +10,11 @@ pub type Search {
   // The nodes that the entry leads to, in postorder.
   pub readonly order: List<Int>,
   // For each node, its index in `order`, or -1 if it isn't there.
-  pub readonly ranks: ProofOnly<List<Int>>,
+  pub readonly ranks: List<i32>,
 }
   claim are_ranks_of(@order, @ranks)
 
-spec fn are_ranks_of(order: [Int], ranks: [Int]) -> Bool {
+spec fn are_ranks_of(order: [Int], ranks: [i32]) -> Bool {
   (every rank, node in order { 0 <= node < ranks.size and ranks[node] == rank })
     and every node, rank in ranks {
       rank == -1 or (0 <= rank < order.size and order[rank] == node)
@@ -58,7 +58,7 @@ pub fn Search.new(graph: FlowGraph) -> Search {
   var order = List<Int>(), path: List<Visit> = [Visit { node: graph.entry }]
   var is_seen = List.filled(graph.node_count, false)
   is_seen[graph.entry] = true
-  spec var ranks = List.filled(graph.node_count, -1)
+  var ranks = List.filled(graph.node_count, i32(-1))
   while not path.is_empty() {
     invariant is_seen.size == graph.node_count and ranks.size == graph.node_count
     invariant are_ranks_of(order, ranks) and is_seen[graph.entry]
@@ -103,7 +103,7 @@ pub fn Search.new(graph: FlowGraph) -> Search {
     Visit { node, tried } = path[path.size - 1]
     if tried == leaving[node].size {
       _ = path.pop()
-      spec ranks = ranks.with_item_at(node, order.size)
+      ranks[node] = i32(order.size)
       order.push(node)
       continue
     }
@@ -120,7 +120,7 @@ pub fn Search.new(graph: FlowGraph) -> Search {
     }
   }
 
-  Search { leaving, order, ranks: proof_only(ranks) }
+  Search { leaving, order, ranks }
 }
 
 // How many edges are left to try at the end of the path.

@@ -60,15 +60,16 @@ spec fn Tables.is_sound(self, graph: FlowGraph) -> Bool {
   @fits(graph) and every node in 0..graph.node_count { @is_sound_at(graph, node) }
 }
 
-// Just the search's first `count` nodes are numbered. Their edges are cut unless they lead to an
-// earlier node, and the other nodes' edges are untouched.
-spec fn Tables.follows(self, graph: FlowGraph, search: Search, count: Int) -> Bool {
+// Just the search's first `count` nodes are numbered. Their edges are cut as `cuts` says, and the
+// other nodes' edges are untouched.
+spec fn Tables.follows(self, graph: FlowGraph, search: Search, cuts: [Bool], count: Int) -> Bool {
   @fits(graph)
+    and cuts.size == graph.edges.size
     and search.ranks.size == graph.node_count
     and (every node, rank in search.ranks { @is_numbered(node) == (0 <= rank < count) })
     and every edge, ends in graph.edges {
       if @is_numbered(ends.from) {
-        @steps[edge].is_cut == (search.ranks[ends.to] >= search.ranks[ends.from])
+        @steps[edge].is_cut == cuts[edge]
       } else {
         @steps[edge] == Step {}
       }
