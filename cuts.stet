@@ -3,6 +3,13 @@
 import ./flow { FlowGraph }
 import ./search { Search }
 
+// A named cut that isn't an edge of the graph.
+pub data NoSuchEdge { edge: Int }
+
+NoSuchEdge is Shown {
+  fn text(self) -> Text { "the cut {@edge} isn't an edge of the graph" }
+}
+
 // Whether the entry leads to this edge, and its target doesn't come before its source.
 pub spec fn goes_back(graph: FlowGraph, search: Search, edge: Int) -> Bool {
   ends = graph.edges.get(edge) else return false
@@ -16,12 +23,33 @@ pub spec fn are_valid(graph: FlowGraph, search: Search, cuts: [Bool]) -> Bool {
   }
 }
 
-// Cuts the edges that close loops.
-pub fn of_loops(graph: FlowGraph, search: Search) -> List<Bool> {
-  proved require search.is_of(graph)
+pub spec fn all_exist(graph: FlowGraph, named: [Int]) -> Bool {
+  every edge in named { 0 <= edge < graph.edges.size }
+}
+
+pub fn check_named(graph: FlowGraph, named: [Int]) fails NoSuchEdge {
+  claim succeeds == all_exist(graph, named)
+
+  if named.first_where(edge => not 0 <= edge < graph.edges.size) is some(edge) {
+    fail NoSuchEdge { edge }
+  }
+}
+
+// Cuts the edges that close loops, and those of the named ones that the entry leads to.
+pub fn cuts_for(graph: FlowGraph, search: Search, named: [Int]) -> List<Bool> {
+  proved require search.is_of(graph) and all_exist(graph, named)
   claim are_valid(graph, search, result)
-  claim every edge, is_cut in result { is_cut == goes_back(graph, search, edge) }
+  claim every edge, ends in graph.edges {
+    result[edge]
+      == (goes_back(graph, search, edge) or (named.has(edge) and search.rank(ends.from) >= 0))
+  }
+
   claim never panics
 
-  graph.edges.map(edge => 0 <= search.ranks[edge.from] <= search.ranks[edge.to])
+  var cuts = graph.edges.map(edge => 0 <= search.ranks[edge.from] <= search.ranks[edge.to])
+  for edge in named {
+    if search.ranks[graph.edges[edge].from] >= 0 { cuts[edge] = true }
+  }
+
+  cuts
 }

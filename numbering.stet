@@ -4,12 +4,12 @@
 // exit, and then each of its edges has a share of the numbers, with one for each route that takes
 // it. An edge's increment is where its share begins, so a route's increments add up to its number.
 //
-// An edge that closes a loop is cut: it ends its route, and the next route starts at its target,
-// which is the loop's head. The entry and the heads share all the numbers, as a node's edges do.
+// An edge that closes a loop is cut, and others may be. A cut edge ends its route, and the next
+// starts at its target. The entry and those targets share all the numbers, as a node's edges do.
 
 part routes, proofs/numbering, proofs/refusal
 
-import ./cuts { are_valid, of_loops }
+import ./cuts { NoSuchEdge, are_valid, check_named, cuts_for }
 import ./flow { FlowGraph }
 import ./search { Search }
 import ./shares { Share, Shares }
@@ -49,7 +49,7 @@ pub type Numbering {
 // Numbers a graph's routes, or fails if there are more than `max_routes`.
 pub fn Numbering.new(take graph: FlowGraph, max_routes: Int = Int.max_value()) -> Numbering
     fails TooManyRoutes {
-  spec total = route_total(old graph, Search(old graph), of_loops(old graph, Search(old graph)))
+  spec total = route_total(old graph, Search(old graph), cuts_for(old graph, Search(old graph), []))
 
   claim if succeeds {
     result.graph == old graph and result.route_count() <= max_routes
@@ -64,15 +64,50 @@ pub fn Numbering.new(take graph: FlowGraph, max_routes: Int = Int.max_value()) -
   claim never panics
   claim terminates
 
+  search = Search(graph)
+  cuts = cuts_for(graph, search, [])
+  Numbering.of(graph, search, cuts, max_routes) else fail TooManyRoutes { limit: max_routes }
+}
+
+// Numbers a graph's routes with these edges cut, as well as those that close loops. Fails if there
+// are then more than `max_routes`.
+pub fn Numbering.with_cuts(
+  take graph: FlowGraph,
+  cuts: [Int],
+  max_routes: Int = Int.max_value(),
+) -> Numbering fails NoSuchEdge | TooManyRoutes {
+  claim never panics
+  claim terminates
+
+  check_named(graph, cuts)
+  search = Search(graph)
+  given = cuts_for(graph, search, cuts)
+  Numbering.of(graph, search, given, max_routes) else fail TooManyRoutes { limit: max_routes }
+}
+
+// Every numbering is made here. Returns none if there are more than `max_routes` routes.
+fn Numbering.of(
+  take graph: FlowGraph,
+  search: Search,
+  cuts: [Bool],
+  max_routes: Int,
+) -> Numbering? {
+  proved require search.is_of(graph) and are_valid(graph, search, cuts)
+  spec total = route_total(old graph, search, cuts)
+
+  claim (result is not none) == (total <= max_routes)
+  claim if result is some(numbering) {
+    numbering.graph == old graph and numbering.route_count() == total
+  }
+
+  claim never panics
+
   // No node that the entry leads to has more routes than the whole graph, so if any count
   // overflows, the graph has too many.
-  too_many = TooManyRoutes { limit: max_routes }
-  search = Search(graph)
-  cuts = of_loops(graph, search)
-  tables = Tables.of(graph, search, cuts) else fail too_many
+  tables = try Tables.of(graph, search, cuts)
   proof totals_agree(graph, search, cuts, tables)
-  (starts, start_values) = number_starts(graph, tables) else fail too_many
-  if starts.total > max_routes { fail too_many }
+  (starts, start_values) = try number_starts(graph, tables)
+  if starts.total > max_routes { return none }
   Numbering { graph, tables, starts, start_values }
 }
 
@@ -226,12 +261,27 @@ pub fn Numbering.increment(self, edge: Int) -> Int {
   @tables.steps[edge].increment
 }
 
-// Whether this edge closes a loop, and so is the last edge of any route that takes it.
+// Whether this edge is cut, and so is the last edge of any route that takes it.
 pub fn Numbering.is_cut(self, edge: Int) -> Bool {
   require 0 <= edge < @graph.edges.size
   claim never panics
 
   @tables.steps[edge].is_cut
+}
+
+// All the edges that are cut, in rising order. Pass them to `with_cuts` to get the same numbers.
+pub fn Numbering.cut_edges(self) -> List<Int> {
+  claim every edge in result { 0 <= edge < @graph.edges.size }
+  claim every edge in 0..@graph.edges.size { result.has(edge) == @is_cut(edge) }
+  claim every at in 1..result.size { result[at - 1] < result[at] }
+  claim never panics
+
+  var edges = List<Int>()
+  for edge, step in @tables.steps {
+    if step.is_cut { edges.push(edge) }
+  }
+
+  edges
 }
 
 // What the sum is when a route starts at this node. That's 0 for the entry, and none for anything

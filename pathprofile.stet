@@ -3,6 +3,7 @@
 pub module
 
 import ./counters
+import ./cuts
 import ./flow
 import ./numbering
 
@@ -12,6 +13,7 @@ pub type GraphError = flow.GraphError
 
 pub type Numbering = numbering.Numbering
 pub type TooManyRoutes = numbering.TooManyRoutes
+pub type NoSuchEdge = cuts.NoSuchEdge
 pub type Route = numbering.Route
 pub type RouteError = numbering.RouteError
 

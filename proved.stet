@@ -83,10 +83,12 @@ pub proof fn starts_are_the_entry_and_heads(numbers: Numbering, node: Int) {
       or any edge, ends in numbers.graph.edges { ends.to == node and numbers.is_cut(edge) })
 }
 
-// Only an edge on a loop is cut.
-pub proof fn cut_edges_close_loops(numbers: Numbering, edge: Int) {
-  require 0 <= edge < numbers.graph.edges.size and numbers.is_cut(edge)
-  claim numbers.graph.leads_to(numbers.graph.edges[edge].to, numbers.graph.edges[edge].from)
+// With no named cuts and no fitting, only an edge on a loop is cut.
+pub proof fn cut_edges_close_loops(graph: FlowGraph, limit: Int, edge: Int) {
+  require 0 <= edge < graph.edges.size
+  claim if Numbering(graph, limit) returns numbers and numbers.is_cut(edge) {
+    graph.leads_to(graph.edges[edge].to, graph.edges[edge].from)
+  }
 }
 
 // An edge that no run can take has the increment 0, and isn't cut.

@@ -2,8 +2,8 @@
 
 part of numbering
 
-// A route starts at the entry or at a loop's head. It either stops at an exit, or has a cut edge as
-// its last. It may have no edges, if it starts at an exit.
+// A route starts at the entry or at a cut edge's target. It either stops at an exit, or has a cut
+// edge as its last. It may have no edges, if it starts at an exit.
 pub data Route { start: Int, edges: List<Int> }
 
 // Why some edges were refused. `bad_step` has the position of the first that can't be taken.

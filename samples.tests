@@ -16,6 +16,9 @@ pub fn choices(length: Int) -> List<(Int, Int)> {
   List.filled_by(2 * length, edge => (edge / 2, edge / 2 + 1))
 }
 
+// Edges 2i and 2i + 1 both lead from node i to the next, and the last node is the exit.
+pub fn row(length: Int) -> FlowGraph { FlowGraph(length + 1, choices(length), 0, [length]) }
+
 // The positions of the bits that are set among the lowest `count`.
 pub fn set_bits(mask: Int, count: Int) -> List<Int> {
   List.filled_by(count, bit => bit).filter(bit => (mask >> bit) & 1 == 1)
@@ -54,4 +57,9 @@ pub fn random_run(edit rng: random.Rng, graph: FlowGraph) -> List<Int>? {
   }
 
   run
+}
+
+// Some of a graph's edges, in any order and perhaps with repeats.
+pub fn random_edges(edit rng: random.Rng, graph: FlowGraph) -> List<Int> {
+  List.filled_by(rng.below(graph.edges.size + 1), _ => rng.below(graph.edges.size))
 }

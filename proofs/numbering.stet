@@ -76,7 +76,7 @@ spec fn Tables.follows(self, graph: FlowGraph, search: Search, cuts: [Bool], cou
     }
 }
 
-// Just the nodes that the entry leads to are numbered, and only edges on their loops are cut.
+// Just the nodes that the entry leads to are numbered, and only their edges may be cut.
 spec fn Tables.covers(self, graph: FlowGraph) -> Bool {
   @fits(graph)
     and @is_numbered(graph.entry)
@@ -84,11 +84,7 @@ spec fn Tables.covers(self, graph: FlowGraph) -> Bool {
       if @is_numbered(node) { graph.leads_to(graph.entry, node) }
     })
     and every edge, ends in graph.edges {
-      if @is_numbered(ends.from) {
-        @is_numbered(ends.to) and (not @steps[edge].is_cut or graph.leads_to(ends.to, ends.from))
-      } else {
-        @steps[edge] == Step {}
-      }
+      if @is_numbered(ends.from) { @is_numbered(ends.to) } else { @steps[edge] == Step {} }
     }
 }
 

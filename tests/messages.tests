@@ -1,6 +1,6 @@
 // Checks what a user is told when something is refused.
 
-import pathprofile { GraphError, ReadingError, RouteError, TooManyRoutes, TrafficError }
+import pathprofile { GraphError, NoSuchEdge, ReadingError, RouteError, TooManyRoutes, TrafficError }
 
 test "a refused graph's message names what's wrong" {
   expect "{GraphError.too_large}" == "the graph has more than 1073741824 nodes or edges"
@@ -9,6 +9,7 @@ test "a refused graph's message names what's wrong" {
   expect "{GraphError.bad_exit(7)}" == "the exit 7 isn't a node of the graph"
   expect "{GraphError.bad_edge(7)}" == "edge 7 has an end that isn't a node of the graph"
   expect "{TooManyRoutes { limit: 7 }}" == "the graph has more routes than max_routes, which is 7"
+  expect "{NoSuchEdge { edge: 7 }}" == "the cut 7 isn't an edge of the graph"
 }
 
 test "a refused route's message names what's wrong" {

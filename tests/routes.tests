@@ -1,79 +1,19 @@
-// Checks numbering against a model that lists every route, and does no arithmetic.
+// Checks numbering against the model, when only loops are cut.
 
 import pathprofile { FlowGraph, Numbering, Route, TooManyRoutes }
 import random
 import ../samples { choices, random_graph, random_run, tiny_graphs, while_loop }
-
-// Searches depth first, and notes each edge that goes back to a node on the current path.
-fn find_back_edges(graph: FlowGraph, path: [Int], edit seen: Set<Int>, edit back: Set<Int>) {
-  node = path[path.size - 1]
-  seen.add(node)
-  for number, edge in graph.edges {
-    if edge.from != node { continue }
-    if path.has(edge.to) {
-      back.add(number)
-    } else if not seen.has(edge.to) {
-      find_back_edges(graph, path + [edge.to], edit seen, edit back)
-    }
-  }
-}
-
-// Every way to go on from `node` until an exit or a back edge.
-fn ways_from(graph: FlowGraph, back: Set<Int>, node: Int) -> List<List<Int>> {
-  var ways = List<List<Int>>()
-  if graph.is_exit[node] { ways.push([]) }
-  for number, edge in graph.edges {
-    if edge.from != node { continue }
-    if back.has(number) {
-      ways.push([number])
-    } else {
-      for rest in ways_from(graph, back, edge.to) { ways.push([number] + rest) }
-    }
-  }
-
-  ways
-}
-
-// Checks which edges are cut and where routes start, and returns those edges and those nodes.
-fn check_cuts(graph: FlowGraph, numbering: Numbering) -> (Set<Int>, Set<Int>) {
-  var seen = Set<Int>(), back = Set<Int>(), starts = Set.of([graph.entry])
-  find_back_edges(graph, [graph.entry], edit seen, edit back)
-  for edge in back { starts.add(graph.edges[edge].to) }
-  for number, edge in graph.edges {
-    expect numbering.is_cut(number) == back.has(number)
-    if not seen.has(edge.from) { expect numbering.increment(number) == 0 }
-  }
-
-  for node in 0..graph.node_count {
-    expect (numbering.start_value(node) is not none) == starts.has(node)
-  }
-
-  (back, starts)
-}
+import ./model { check_cuts, check_numbers, routes_of }
 
 fn check_against_model(graph: FlowGraph) {
   numbering = Numbering(graph)
-  (back, starts) = check_cuts(graph, numbering)
-  routes = starts.keys().flat_map(start => {
-    ways_from(graph, back, start).map(edges => Route { start, edges })
-  })
+  check_numbers(graph, [], numbering)
 
-  expect numbering.route_count() == routes.size
-  expect Numbering(graph, max_routes: routes.size).route_count() == routes.size
-  if routes.size > 0 {
-    expect Numbering(graph, routes.size - 1) fails TooManyRoutes { .. }
+  count = numbering.route_count()
+  expect Numbering(graph, max_routes: count).route_count() == count
+  if count > 0 {
+    expect Numbering(graph, count - 1) fails TooManyRoutes { .. }
   }
-
-  var numbers = List<Int>()
-  for route in routes {
-    start_value = numbering.start_value(route.start) else panic("a route starts here")
-    number = start_value + route.edges.sum(edge => numbering.increment(edge))
-    expect numbering.encode(route) == number and numbering.decode(number) == route
-    numbers.push(number)
-  }
-
-  expect numbers.sorted() == List.filled_by(routes.size, number => number)
-  expect numbering.decode(-1) is none and numbering.decode(routes.size) is none
 }
 
 test "every tiny graph is numbered as the model says" {
@@ -88,7 +28,7 @@ test "random graphs are numbered as the model says" (seed: u32) {
 test "graphs with too many routes to list are cut as the model says" (seed: u32) {
   var rng = random.new(seed)
   graph = random_graph(edit rng, 60, 120)
-  _ = check_cuts(graph, Numbering(graph))
+  _ = check_cuts(graph, [], Numbering(graph))
 }
 
 test "an edge that the entry doesn't lead to adds nothing, and isn't cut" {
@@ -176,19 +116,6 @@ test "a run's numbers decode to the edges that it took" (seed: u32) {
   for _ in 0..20 {
     graph = random_graph(edit rng, 9, 24)
     run = random_run(edit rng, graph) else continue
-    numbering = Numbering(graph)
-    var edges = List<Int>(), node = graph.entry
-    for number in numbering.encode_run(run) {
-      route = numbering.decode(number) else panic("{number} isn't a route's number")
-      expect route.start == node
-      edges.extend(route.edges)
-      if route.edges.last() is some(edge) { node = graph.edges[edge].to }
-    }
-
-    expect edges == run
-
-    var sum = 0
-    live = run.filter_map(edge => numbering.follow(edit sum, edge))
-    expect numbering.encode_run(run) == live + [sum]
+    _ = routes_of(Numbering(graph), run)
   }
 }
