@@ -23,6 +23,13 @@ pub spec fn are_valid(graph: FlowGraph, search: Search, cuts: [Bool]) -> Bool {
   }
 }
 
+// Every edge that's cut in `given` is cut in `cuts`.
+pub spec fn keeps(cuts: [Bool], given: [Bool]) -> Bool {
+  cuts.size == given.size and every edge, is_cut in given {
+    if is_cut { cuts[edge] }
+  }
+}
+
 pub spec fn all_exist(graph: FlowGraph, named: [Int]) -> Bool {
   every edge in named { 0 <= edge < graph.edges.size }
 }
@@ -52,4 +59,14 @@ pub fn cuts_for(graph: FlowGraph, search: Search, named: [Int]) -> List<Bool> {
   }
 
   cuts
+}
+
+// Cuts every edge that the entry leads to. Each route is then one edge, or a stop at an exit.
+pub fn cuts_everywhere(graph: FlowGraph, search: Search) -> List<Bool> {
+  proved require search.is_of(graph)
+  claim are_valid(graph, search, result)
+  claim every edge, ends in graph.edges { result[edge] == (search.rank(ends.from) >= 0) }
+  claim never panics
+
+  graph.edges.map(edge => search.ranks[edge.from] >= 0)
 }

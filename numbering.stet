@@ -9,7 +9,8 @@
 
 part routes, proofs/numbering, proofs/refusal
 
-import ./cuts { NoSuchEdge, are_valid, check_named, cuts_for }
+import ./cuts { NoSuchEdge, are_valid, check_named, cuts_everywhere, cuts_for }
+import ./fitting
 import ./flow { FlowGraph }
 import ./search { Search }
 import ./shares { Share, Shares }
@@ -83,6 +84,32 @@ pub fn Numbering.with_cuts(
   search = Search(graph)
   given = cuts_for(graph, search, cuts)
   Numbering.of(graph, search, given, max_routes) else fail TooManyRoutes { limit: max_routes }
+}
+
+// Like `with_cuts`, but if there are too many routes, it cuts more edges until there aren't. That
+// always works if `max_routes` is at least the number of edges plus the number of exits.
+pub fn Numbering.fitted(
+  take graph: FlowGraph,
+  max_routes: Int = Int.max_value(),
+  cuts: [Int] = [],
+) -> Numbering fails NoSuchEdge | TooManyRoutes {
+  claim never panics
+  claim terminates
+
+  check_named(graph, cuts)
+  search = Search(graph)
+  given = cuts_for(graph, search, cuts)
+  if Numbering.of(graph, search, given, max_routes) is some(numbering) { return numbering }
+
+  // The counts that fitting works out aren't proved, so numbering has the last word. Cutting every
+  // edge is the last resort, which keeps the promise above without relying on them.
+  if fitting.add_cuts(graph, search, given, max_routes) is some(chosen)
+      and Numbering.of(graph, search, chosen, max_routes) is some(numbering) {
+    return numbering
+  }
+
+  Numbering.of(graph, search, cuts_everywhere(graph, search), max_routes)
+    else fail TooManyRoutes { limit: max_routes }
 }
 
 // Every numbering is made here. Returns none if there are more than `max_routes` routes.

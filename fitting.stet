@@ -1,0 +1,86 @@
+// Chooses more edges to cut, so that a graph's routes fit a limit.
+//
+// Each edge has an allowance, which is its weight times a scale. Working back from the exits, an
+// edge is cut if more routes go on from its target than that. A larger scale tends to give fewer
+// cuts and more routes, so this looks for the largest that fits.
+
+import ./cuts { are_valid, keeps }
+import ./flow { FlowGraph }
+import ./search { Search }
+
+// Every allowance is below 1 at the least scale, and above any Int at the greatest.
+const least_scale = F64(2).powi(-64)
+const greatest_scale = F64(2).powi(128)
+
+// This many steps bring those two within a quarter of a percent of each other.
+const bisection_steps = 16
+
+// The given cuts and some more, or none if no scale was found to fit.
+pub fn add_cuts(graph: FlowGraph, search: Search, given: [Bool], max_routes: Int) -> List<Bool>? {
+  proved require search.is_of(graph) and are_valid(graph, search, given)
+  claim if result is some(cuts) { are_valid(graph, search, cuts) and keeps(cuts, given) }
+  claim never panics
+
+  weights = even_weights(graph)
+  var low = least_scale, high = greatest_scale, best: List<Bool>? = none
+  for _ in 0..bisection_steps {
+    scale = (low * high).sqrt()
+    if cuts_at_scale(graph, search, given, weights, scale, max_routes) is some(cuts) {
+      best = cuts
+      low = scale
+    } else {
+      high = scale
+    }
+  }
+
+  best
+}
+
+// The edges into a node share a weight of 1. So they're cut together, and sooner where many join,
+// as they do after a wide switch.
+fn even_weights(graph: FlowGraph) -> List<F64> {
+  claim result.size == graph.edges.size
+
+  var arrivals = List.filled(graph.node_count, 0.0)
+  for edge in graph.edges { arrivals[edge.to] += 1.0 }
+  graph.edges.map(edge => 1.0 / arrivals[edge.to])
+}
+
+// The cuts that this scale calls for, or none if they leave too many routes.
+fn cuts_at_scale(
+  graph: FlowGraph,
+  search: Search,
+  given: [Bool],
+  weights: [F64],
+  scale: F64,
+  max_routes: Int,
+) -> List<Bool>? {
+  proved require search.is_of(graph) and are_valid(graph, search, given)
+  proved require weights.size == graph.edges.size
+  claim if result is some(cuts) { are_valid(graph, search, cuts) and keeps(cuts, given) }
+  claim never panics
+
+  var cuts = copy given, counts = List.filled(graph.node_count, 0)
+  var is_start = List.filled(graph.node_count, false)
+  is_start[graph.entry] = true
+  for node in search.order {
+    var count = if graph.is_exit[node] { 1 } else { 0 }
+    for edge in search.leaving[node] {
+      to = graph.edges[edge].to
+
+      // A cut edge takes a number itself, so it saves nothing unless several routes go on.
+      if counts[to] > 1 and F64(counts[to]) > weights[edge] * scale { cuts[edge] = true }
+      if cuts[edge] { is_start[to] = true }
+      count = try count.checked_add(if cuts[edge] { 1 } else { counts[to] })
+    }
+
+    counts[node] = count
+  }
+
+  var total = 0
+  for node, count in counts {
+    if is_start[node] { total = try total.checked_add(count) }
+  }
+
+  if total <= max_routes { cuts } else { none }
+}
