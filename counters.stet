@@ -17,6 +17,13 @@ TrafficError is Shown {
   }
 }
 
+pub fn check_traffic(graph: FlowGraph, traffic: [Int]) fails TrafficError {
+  claim succeeds == (traffic.size == graph.edges.size and traffic.all(amount => amount >= 0))
+
+  if traffic.size != graph.edges.size { fail :wrong_size }
+  if traffic.find_where(amount => amount < 0) is some(edge) { fail :negative(edge) }
+}
+
 // Why readings were refused. `negative` and `too_large` have the number of an edge, whose count
 // would be below 0 or wouldn't fit in an Int.
 pub type ReadingError = wrong_size | negative(Int) | too_large(Int)
@@ -71,9 +78,7 @@ pub fn Placement.new(take graph: FlowGraph, traffic: [Int]) -> Placement fails T
   claim never panics
   claim terminates
 
-  if traffic.size != graph.edges.size { fail :wrong_size }
-  if traffic.find_where(amount => amount < 0) is some(edge) { fail :negative(edge) }
-
+  check_traffic(graph, traffic)
   tree = spanning.heaviest_tree(graph, traffic)
   var is_in_tree = List.filled(graph.edges.size, false)
   for at, branch in tree {

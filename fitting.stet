@@ -8,6 +8,10 @@ import ./cuts { are_valid, keeps }
 import ./flow { FlowGraph }
 import ./search { Search }
 
+// The weight of an edge with no traffic. Any count is allowed on an edge with some traffic before
+// two routes are allowed on one with none.
+const least_weight = F64(2).powi(-64)
+
 // Every allowance is below 1 at the least scale, and above any Int at the greatest.
 const least_scale = F64(2).powi(-64)
 const greatest_scale = F64(2).powi(128)
@@ -15,13 +19,57 @@ const greatest_scale = F64(2).powi(128)
 // This many steps bring those two within a quarter of a percent of each other.
 const bisection_steps = 16
 
+// An edge with up to this many times another's traffic is about as quiet.
+const similar_traffic = 8.0
+
 // The given cuts and some more, or none if no scale was found to fit.
-pub fn add_cuts(graph: FlowGraph, search: Search, given: [Bool], max_routes: Int) -> List<Bool>? {
+pub fn add_cuts(
+  graph: FlowGraph,
+  search: Search,
+  given: [Bool],
+  traffic: [Int]?,
+  max_routes: Int,
+) -> List<Bool>? {
   proved require search.is_of(graph) and are_valid(graph, search, given)
+  proved require if traffic is some(amounts) { amounts.size == graph.edges.size }
   claim if result is some(cuts) { are_valid(graph, search, cuts) and keeps(cuts, given) }
   claim never panics
 
-  weights = even_weights(graph)
+  even = cuts_by_weight(graph, search, given, even_weights(graph), max_routes)
+  amounts = traffic else return even
+  weights = traffic_weights(graph, amounts)
+  quiet = cuts_by_weight(graph, search, given, weights, max_routes) else return even
+
+  // Many quiet cuts can carry more than a few busy ones.
+  if even is some(cuts) and traffic_on(cuts, amounts) <= traffic_on(quiet, amounts) { return even }
+  quiet
+}
+
+fn traffic_on(cuts: [Bool], traffic: [Int]) -> i128 {
+  proved require cuts.size == traffic.size
+  claim never panics
+
+  var total: i128 = 0
+  for edge, amount in traffic {
+    if cuts[edge] { total += amount }
+  }
+
+  total
+}
+
+// The cuts of the largest scale that was found to fit.
+fn cuts_by_weight(
+  graph: FlowGraph,
+  search: Search,
+  given: [Bool],
+  weights: [F64],
+  max_routes: Int,
+) -> List<Bool>? {
+  proved require search.is_of(graph) and are_valid(graph, search, given)
+  proved require weights.size == graph.edges.size
+  claim if result is some(cuts) { are_valid(graph, search, cuts) and keeps(cuts, given) }
+  claim never panics
+
   var low = least_scale, high = greatest_scale, best: List<Bool>? = none
   for _ in 0..bisection_steps {
     scale = (low * high).sqrt()
@@ -44,6 +92,22 @@ fn even_weights(graph: FlowGraph) -> List<F64> {
   var arrivals = List.filled(graph.node_count, 0.0)
   for edge in graph.edges { arrivals[edge.to] += 1.0 }
   graph.edges.map(edge => 1.0 / arrivals[edge.to])
+}
+
+// An edge weighs its traffic, but those that are about as quiet as the quietest into their node
+// weigh the same as it, and so are cut with it. Cutting one way into a node only stops the count
+// from growing, so that the node before needs a cut too. Cutting them all starts the count again.
+fn traffic_weights(graph: FlowGraph, traffic: [Int]) -> List<F64> {
+  proved require traffic.size == graph.edges.size
+  claim result.size == graph.edges.size
+
+  var quietest = List.filled(graph.node_count, Int.max_value())
+  for edge, ends in graph.edges { quietest[ends.to] = min(quietest[ends.to], traffic[edge]) }
+  List.filled_by(traffic.size, edge => {
+    own = F64(traffic[edge])
+    least = F64(quietest[graph.edges[edge].to])
+    least_weight + if own <= similar_traffic * least { least } else { own }
+  })
 }
 
 // The cuts that this scale calls for, or none if they leave too many routes.

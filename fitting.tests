@@ -1,7 +1,7 @@
 import random
 import ./cuts { cuts_for }
 import ./numbering { Numbering }
-import ./samples { random_edges, random_graph }
+import ./samples { random_edges, random_graph, random_traffic }
 
 // These two are why a fitted numbering never needs its last resort of cutting every edge.
 test "a scale fits just when the numbering with its cuts would" (seed: u32) {
@@ -23,5 +23,8 @@ test "some scale fits a limit of the edges plus the exits" (seed: u32) {
   graph = random_graph(edit rng, 60, 240)
   search = Search(graph)
   limit = graph.edges.size + graph.is_exit.count(is_exit => is_exit)
-  expect add_cuts(graph, search, cuts_for(graph, search, []), limit) is not none
+  traffic = random_traffic(edit rng, graph)
+  for weights in [even_weights(graph), traffic_weights(graph, traffic)] {
+    expect cuts_by_weight(graph, search, cuts_for(graph, search, []), weights, limit) is not none
+  }
 }

@@ -9,6 +9,7 @@
 
 part routes, proofs/numbering, proofs/refusal
 
+import ./counters { TrafficError, check_traffic }
 import ./cuts { NoSuchEdge, are_valid, check_named, cuts_everywhere, cuts_for }
 import ./fitting
 import ./flow { FlowGraph }
@@ -87,23 +88,26 @@ pub fn Numbering.with_cuts(
 }
 
 // Like `with_cuts`, but if there are too many routes, it cuts more edges until there aren't. That
-// always works if `max_routes` is at least the number of edges plus the number of exits.
+// always works if `max_routes` is at least the number of edges plus the number of exits. Given
+// each edge's expected `traffic`, as for counters, it prefers to cut quiet edges.
 pub fn Numbering.fitted(
   take graph: FlowGraph,
   max_routes: Int = Int.max_value(),
   cuts: [Int] = [],
-) -> Numbering fails NoSuchEdge | TooManyRoutes {
+  traffic: [Int]? = none,
+) -> Numbering fails NoSuchEdge | TrafficError | TooManyRoutes {
   claim never panics
   claim terminates
 
   check_named(graph, cuts)
+  if traffic is some(amounts) { check_traffic(graph, amounts) }
   search = Search(graph)
   given = cuts_for(graph, search, cuts)
   if Numbering.of(graph, search, given, max_routes) is some(numbering) { return numbering }
 
   // The counts that fitting works out aren't proved, so numbering has the last word. Cutting every
   // edge is the last resort, which keeps the promise above without relying on them.
-  if fitting.add_cuts(graph, search, given, max_routes) is some(chosen)
+  if fitting.add_cuts(graph, search, given, traffic, max_routes) is some(chosen)
       and Numbering.of(graph, search, chosen, max_routes) is some(numbering) {
     return numbering
   }

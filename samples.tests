@@ -63,3 +63,10 @@ pub fn random_run(edit rng: random.Rng, graph: FlowGraph) -> List<Int>? {
 pub fn random_edges(edit rng: random.Rng, graph: FlowGraph) -> List<Int> {
   List.filled_by(rng.below(graph.edges.size + 1), _ => rng.below(graph.edges.size))
 }
+
+// Traffic that no runs need give, from 0 to the largest Int.
+pub fn random_traffic(edit rng: random.Rng, graph: FlowGraph) -> List<Int> {
+  graph.edges.map(
+    _ => Int.max_value() >> if rng.below(2) == 0 { rng.below(64) } else { 63 * rng.below(2) }
+  )
+}

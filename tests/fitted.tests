@@ -2,7 +2,9 @@
 
 import pathprofile { FlowGraph, NoSuchEdge, Numbering, TooManyRoutes }
 import random
-import ../samples { random_edges, random_graph, random_run, row, tiny_graphs, while_loop }
+import ../samples {
+  random_edges, random_graph, random_run, random_traffic, row, tiny_graphs, while_loop,
+}
 import ./model { check_numbers, check_same_numbers, routes_of }
 
 // The most routes that a completed run of a row is made of.
@@ -54,7 +56,8 @@ test "an edge isn't cut if only one route goes on from it, or none" {
 
 fn check_fitted(graph: FlowGraph, limit: Int, named: [Int], edit rng: random.Rng) {
   unfitted = Numbering.with_cuts(graph, named)
-  numbering = Numbering.fitted(graph, limit, named) catch TooManyRoutes(_) {
+  traffic: List<Int>? = if rng.below(2) == 0 { random_traffic(edit rng, graph) } else { none }
+  numbering = Numbering.fitted(graph, limit, named, traffic) catch TooManyRoutes(_) {
     expect limit < graph.edges.size + graph.is_exit.count(is_exit => is_exit)
     expect limit < unfitted.route_count()
     return
@@ -65,7 +68,7 @@ fn check_fitted(graph: FlowGraph, limit: Int, named: [Int], edit rng: random.Rng
   if unfitted.route_count() <= limit { check_same_numbers(numbering, unfitted) }
   check_numbers(graph, numbering.cut_edges(), numbering)
   check_same_numbers(numbering, Numbering.with_cuts(graph, numbering.cut_edges(), limit))
-  check_same_numbers(numbering, Numbering.fitted(graph, limit, named.reversed() + named))
+  check_same_numbers(numbering, Numbering.fitted(graph, limit, named.reversed() + named, traffic))
   if random_run(edit rng, graph) is some(run) { _ = routes_of(numbering, run) }
 }
 
