@@ -28,20 +28,35 @@ fn checked_placement(name: Str, graph: FlowGraph) -> Placement {
   placement
 }
 
+fn check_run(name: Str, numbering: Numbering, run: [Int]) {
+  var edges = List<Int>()
+  for number in numbering.encode_run(run) {
+    route = numbering.decode(number) else panic("{name}: no route {number}")
+    if numbering.encode(route) != number { panic("{name}: route {number} doesn't read back") }
+    edges.extend(route.edges)
+  }
+
+  if edges != run { panic("{name}: a run doesn't read back") }
+}
+
+fn check_fitted(name: Str, graph: FlowGraph, limit: Int, traffic: [Int]?, run: [Int]) {
+  start = Clock.monotonic()
+  numbering = Numbering.fitted(graph, limit, traffic: traffic)
+  if Clock.monotonic() - start > 10s { panic("{name}: fitting took more than 10 seconds") }
+  if numbering.route_count() > limit { panic("{name}: too many routes") }
+  check_run(name, numbering, run)
+
+  later = Numbering.with_cuts(graph, numbering.cut_edges())
+  if later.encode_run(run) != numbering.encode_run(run) { panic("{name}: its numbers changed") }
+}
+
 fn check(name: Str, graph: FlowGraph, route_count: Int, runs: [List<Int>]) {
   numbering = Numbering(graph)
   if numbering.route_count() != route_count { panic("{name}: wrong route count") }
 
   var counts = List.filled(graph.edges.size, 0)
   for run in runs {
-    var edges = List<Int>()
-    for number in numbering.encode_run(run) {
-      route = numbering.decode(number) else panic("{name}: no route {number}")
-      if numbering.encode(route) != number { panic("{name}: route {number} doesn't read back") }
-      edges.extend(route.edges)
-    }
-
-    if edges != run { panic("{name}: a run doesn't read back") }
+    check_run(name, numbering, run)
     for edge in run { counts[edge] += 1 }
   }
 
@@ -61,6 +76,15 @@ fn main() {
   // Each node has a loop, and starts a route to its own loop, to each later one, and to the exit.
   loops = FlowGraph(size + 1, line + List.filled_by(size, node => (node, node)), 0, [size])
   check("loops", loops, size * (size + 3) / 2, [along.flat_map(edge => [size + edge, edge])])
+
+  row = FlowGraph(size / 2 + 1, List.filled_by(size, edge => (edge / 2, edge / 2 + 1)), 0, [
+    size / 2,
+  ])
+  evens = List.filled_by(size / 2, node => 2 * node)
+  check_fitted("a row", row, 1 << 31, none, evens)
+  check_fitted("a row with traffic", row, 1 << 31, along.map(edge => 99 - 98 * (edge % 2)), evens)
+  check_fitted("a row with no room", row, size + 1, none, evens)
+  check_fitted("fitted loops", loops, 2 * size + 1, none, along)
 
   check("scattered nodes", FlowGraph(size, [(0, 1)], 0, [1]), 1, [[0]])
 
