@@ -62,6 +62,7 @@ pub fn Search.new(graph: FlowGraph) -> Search {
   while not path.is_empty() {
     invariant is_seen.size == graph.node_count and ranks.size == graph.node_count
     invariant are_ranks_of(order, ranks) and is_seen[graph.entry]
+    invariant order.size == ranks.count(rank => rank >= 0)  // So a rank fits in an i32.
     invariant every visit in path {
       0 <= visit.node < graph.node_count
         and ranks[visit.node] == -1
