@@ -17,8 +17,12 @@ TrafficError is Shown {
   }
 }
 
+pub spec fn is_traffic_of(graph: FlowGraph, traffic: [Int]) -> Bool {
+  traffic.size == graph.edges.size and traffic.all(amount => amount >= 0)
+}
+
 pub fn check_traffic(graph: FlowGraph, traffic: [Int]) fails TrafficError {
-  claim succeeds == (traffic.size == graph.edges.size and traffic.all(amount => amount >= 0))
+  claim succeeds == is_traffic_of(graph, traffic)
 
   if traffic.size != graph.edges.size { fail :wrong_size }
   if traffic.find_where(amount => amount < 0) is some(edge) { fail :negative(edge) }

@@ -42,15 +42,22 @@ pub fn check_named(graph: FlowGraph, named: [Int]) fails NoSuchEdge {
   }
 }
 
+// Whether this edge closes a loop, or is named and the entry leads to it.
+spec fn is_given(graph: FlowGraph, search: Search, named: [Int], edge: Int) -> Bool {
+  ends = graph.edges.get(edge) else return false
+  goes_back(graph, search, edge) or (named.has(edge) and search.rank(ends.from) >= 0)
+}
+
+pub spec fn given_cuts(graph: FlowGraph, named: [Int]) -> [Bool] {
+  search = Search(graph)
+  range_list(0, graph.edges.size).map(edge => is_given(graph, search, named, edge))
+}
+
 // Cuts the edges that close loops, and those of the named ones that the entry leads to.
 pub fn cuts_for(graph: FlowGraph, search: Search, named: [Int]) -> List<Bool> {
   proved require search.is_of(graph) and all_exist(graph, named)
   claim are_valid(graph, search, result)
-  claim every edge, ends in graph.edges {
-    result[edge]
-      == (goes_back(graph, search, edge) or (named.has(edge) and search.rank(ends.from) >= 0))
-  }
-
+  claim every edge, is_cut in result { is_cut == is_given(graph, search, named, edge) }
   claim never panics
 
   var cuts = graph.edges.map(edge => 0 <= search.ranks[edge.from] <= search.ranks[edge.to])

@@ -9,8 +9,10 @@
 
 part routes, proofs/numbering, proofs/refusal
 
-import ./counters { TrafficError, check_traffic }
-import ./cuts { NoSuchEdge, are_valid, check_named, cuts_everywhere, cuts_for }
+import ./counters { TrafficError, check_traffic, is_traffic_of }
+import ./cuts {
+  NoSuchEdge, all_exist, are_valid, check_named, cuts_everywhere, cuts_for, given_cuts, keeps,
+}
 import ./fitting
 import ./flow { FlowGraph }
 import ./search { Search }
@@ -51,14 +53,15 @@ pub type Numbering {
 // Numbers a graph's routes, or fails if there are more than `max_routes`.
 pub fn Numbering.new(take graph: FlowGraph, max_routes: Int = Int.max_value()) -> Numbering
     fails TooManyRoutes {
-  spec total = route_total(old graph, Search(old graph), cuts_for(old graph, Search(old graph), []))
+  spec loops = given_cuts(old graph, [])
+  spec total = route_total(old graph, Search(old graph), loops)
 
   claim if succeeds {
     result.graph == old graph and result.route_count() <= max_routes
   }
 
   claim if total <= max_routes {
-    succeeds and result.route_count() == total
+    succeeds and result.route_count() == total and result.has_cuts(loops)
   } else {
     fails TooManyRoutes { limit: max_routes }
   }
@@ -78,6 +81,20 @@ pub fn Numbering.with_cuts(
   cuts: [Int],
   max_routes: Int = Int.max_value(),
 ) -> Numbering fails NoSuchEdge | TooManyRoutes {
+  spec wanted = given_cuts(old graph, cuts)
+  spec total = route_total(old graph, Search(old graph), wanted)
+
+  claim if not all_exist(old graph, cuts) {
+    fails NoSuchEdge { .. }
+  } else if total <= max_routes {
+    succeeds
+      and result.graph == old graph
+      and result.route_count() == total
+      and result.has_cuts(wanted)
+  } else {
+    fails TooManyRoutes { limit: max_routes }
+  }
+
   claim never panics
   claim terminates
 
@@ -96,6 +113,28 @@ pub fn Numbering.fitted(
   cuts: [Int] = [],
   traffic: [Int]? = none,
 ) -> Numbering fails NoSuchEdge | TrafficError | TooManyRoutes {
+  spec wanted = given_cuts(old graph, cuts)
+  spec fits = route_total(old graph, Search(old graph), wanted) <= max_routes
+  spec has_room = max_routes >= (old graph).edges.size + (old graph).is_exit.count_of(true)
+
+  claim if not all_exist(old graph, cuts) {
+    fails NoSuchEdge { .. }
+  } else if traffic is some(amounts) and not is_traffic_of(old graph, amounts) {
+    fails TrafficError
+  } else if fits {
+    succeeds and result.has_cuts(wanted)
+  } else if has_room {
+    succeeds
+  } else {
+    succeeds or fails TooManyRoutes { limit: max_routes }
+  }
+
+  claim if succeeds {
+    result.graph == old graph
+      and result.route_count() <= max_routes
+      and keeps(result.cuts(), wanted)
+  }
+
   claim never panics
   claim terminates
 
@@ -112,8 +151,9 @@ pub fn Numbering.fitted(
     return numbering
   }
 
-  Numbering.of(graph, search, cuts_everywhere(graph, search), max_routes)
-    else fail TooManyRoutes { limit: max_routes }
+  everywhere = cuts_everywhere(graph, search)
+  proof totals.cut_everywhere(graph, search, everywhere)
+  Numbering.of(graph, search, everywhere, max_routes) else fail TooManyRoutes { limit: max_routes }
 }
 
 // Every numbering is made here. Returns none if there are more than `max_routes` routes.
@@ -128,7 +168,7 @@ fn Numbering.of(
 
   claim (result is not none) == (total <= max_routes)
   claim if result is some(numbering) {
-    numbering.graph == old graph and numbering.route_count() == total
+    numbering.graph == old graph and numbering.route_count() == total and numbering.has_cuts(cuts)
   }
 
   claim never panics

@@ -4,19 +4,21 @@ fn Numbering.increments(self) -> List<Int> {
   List.filled_by(@graph.edges.size, edge => @increment(edge))
 }
 
-fn Numbering.cuts(self) -> List<Bool> { List.filled_by(@graph.edges.size, edge => @is_cut(edge)) }
+fn Numbering.cut_flags(self) -> List<Bool> {
+  List.filled_by(@graph.edges.size, edge => @is_cut(edge))
+}
 
 test "the graph in Ball and Larus's paper has six routes" {
   edges = [(0, 2), (0, 1), (1, 2), (1, 3), (2, 3), (3, 5), (3, 4), (4, 5)]
   numbering = Numbering(FlowGraph(6, edges, 0, [5]))
   expect numbering.route_count() == 6
   expect numbering.increments() == [0, 2, 0, 2, 0, 0, 1, 0]
-  expect not numbering.cuts().has(true)
+  expect not numbering.cut_flags().has(true)
 }
 
 test "a loop is cut at the edge that goes back, and its head starts routes too" {
   numbering = Numbering(while_loop())
-  expect numbering.cuts() == [false, false, false, false, true, false]
+  expect numbering.cut_flags() == [false, false, false, false, true, false]
   expect numbering.route_count() == 6
   expect numbering.start_value(0) == 0 and numbering.start_value(1) == 3
   expect numbering.start_value(each(-1, 2, 4, 5)) is none

@@ -1,8 +1,10 @@
 // Laws about several calls. This file is only here for its proofs.
 
 import ./counters { Placement }
+import ./cuts
 import ./flow { FlowGraph }
 import ./numbering { Numbering, Route }
+import ./search { Search }
 
 // A function's own `never panics` leaves out the arguments that a `require` or a parameter's type
 // rules out. These call each function as a user would, with any numbers at all.
@@ -20,6 +22,14 @@ pub fn numbering_takes_any_input(graph: FlowGraph, limit: Int, number: Int, edge
   _ = numbers.decode(number)
   _ = numbers.encode(Route { start: number, edges }) catch _ {}
   _ = numbers.encode_run(edges) catch _ {}
+}
+
+pub fn cutting_takes_any_input(graph: FlowGraph, limit: Int, cuts: [Int], traffic: [Int]?) {
+  claim never panics
+
+  _ = Numbering.with_cuts(graph, cuts, limit) catch _ {}
+  numbers = Numbering.fitted(graph, limit, cuts, traffic) catch _ { return }
+  _ = numbers.cut_edges()
 }
 
 pub fn placement_takes_any_input(graph: FlowGraph, traffic: [Int], readings: [Int]) {
@@ -89,6 +99,21 @@ pub proof fn cut_edges_close_loops(graph: FlowGraph, limit: Int, edge: Int) {
   claim if Numbering(graph, limit) returns numbers and numbers.is_cut(edge) {
     graph.leads_to(graph.edges[edge].to, graph.edges[edge].from)
   }
+}
+
+// Naming edges cuts those that the entry leads to, and otherwise the same edges are cut as with
+// none named.
+pub proof fn named_cuts_add_to_loops(graph: FlowGraph, named: [Int], limit: Int, edge: Int) {
+  require 0 <= edge < graph.edges.size
+
+  spec is_reached = graph.leads_to(graph.entry, graph.edges[edge].from)
+
+  claim if Numbering.with_cuts(graph, named, limit) returns numbers {
+    numbers.is_cut(edge)
+      == (cuts.goes_back(graph, Search(graph), edge) or (named.has(edge) and is_reached))
+  }
+
+  search.finds_all(graph, Search(graph), graph.edges[edge].from)
 }
 
 // An edge that no run can take has the increment 0, and isn't cut.

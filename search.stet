@@ -129,3 +129,24 @@ spec fn untried(leaving: [List<Int>], path: [Visit]) -> Int {
   visit = path.last() else return 0
   if 0 <= visit.node < leaving.size { leaving[visit.node].size - visit.tried } else { 0 }
 }
+
+// The search finds just the nodes that the entry leads to.
+pub proof fn finds_all(graph: FlowGraph, search: Search, node: Int) {
+  require search.is_of(graph)
+  claim (search.rank(node) >= 0) == graph.leads_to(graph.entry, node)
+
+  prove every walk: Walk {
+    if graph.is_walk(graph.entry, walk.edges, node) { search.rank(node) >= 0 }
+  } by {
+    finds_end_of(graph, search, walk.edges, node)
+  }
+}
+
+proof fn finds_end_of(graph: FlowGraph, search: Search, edges: [Int], node: Int) {
+  require search.is_of(graph) and graph.is_walk(graph.entry, edges, node)
+  claim search.rank(node) >= 0
+
+  if edges.last() is some(edge) {
+    finds_end_of(graph, search, edges[..edges.size - 1], graph.edges[edge].from)
+  }
+}

@@ -125,3 +125,55 @@ pub proof fn node_has_no_more(graph: FlowGraph, search: Search, cuts: [Bool], no
     walk_end_has_no_more(graph, search, cuts, walk.edges, node)
   }
 }
+
+// If every edge that the entry leads to is cut, there's at most a route for each edge and each
+// exit.
+pub proof fn cut_everywhere(graph: FlowGraph, search: Search, cuts: [Bool]) {
+  require search.is_of(graph) and cuts.size == graph.edges.size
+  require every edge, ends in graph.edges { cuts[edge] == (search.rank(ends.from) >= 0) }
+  claim route_total(graph, search, cuts) <= graph.edges.size + graph.is_exit.count_of(true)
+
+  nodes = range_list(0, graph.node_count)
+  one_route_each(graph, search, cuts, graph.edges.size)
+  sum_le(
+    nodes,
+    node => routes_starting_at(graph, search, cuts, node),
+    node => routes_if_found(graph, search, cuts, node, graph.edges.size),
+  )
+}
+
+spec fn routes_if_found(
+  graph: FlowGraph,
+  search: Search,
+  cuts: [Bool],
+  node: Int,
+  count: Int,
+) -> Int {
+  if search.rank(node) >= 0 { routes_by(graph, search, cuts, node, count) } else { 0 }
+}
+
+proof fn one_route_each(graph: FlowGraph, search: Search, cuts: [Bool], count: Int) {
+  require cuts.size == graph.edges.size and 0 <= count <= graph.edges.size
+  require every edge, ends in graph.edges { cuts[edge] == (search.rank(ends.from) >= 0) }
+  claim range_list(0, graph.node_count)
+      .sum(node => routes_if_found(graph, search, cuts, node, count))
+    <= count + graph.is_exit.count_of(true)
+  decreases count
+
+  nodes = range_list(0, graph.node_count)
+  if count > 0 {
+    one_route_each(graph, search, cuts, count - 1)
+    sum_differs_at(
+      nodes,
+      graph.edges[count - 1].from,
+      node => routes_if_found(graph, search, cuts, node, count),
+      node => routes_if_found(graph, search, cuts, node, count - 1),
+    )
+  } else {
+    sum_le(
+      nodes,
+      node => routes_if_found(graph, search, cuts, node, count),
+      node => if graph.is_exit[node] { 1 } else { 0 },
+    )
+  }
+}

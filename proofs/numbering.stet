@@ -116,6 +116,11 @@ spec fn are_starts_sound(graph: FlowGraph, tables: Tables, starts: Shares, value
     }
 }
 
+// For each edge, whether it's cut.
+internal spec fn Numbering.cuts(self) -> [Bool] { @tables.steps.map(step => step.is_cut) }
+
+internal spec fn Numbering.has_cuts(self, cuts: [Bool]) -> Bool { @cuts() == cuts }
+
 // These edges lead from one node to the other, and none is cut.
 spec fn Numbering.goes_to(self, from: Int, edges: [Int], to: Int) -> Bool {
   if edges.is_empty() { return from == to }
