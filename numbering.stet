@@ -7,7 +7,7 @@
 // An edge that closes a loop is cut, and others may be. A cut edge ends its route, and the next
 // starts at its target. The entry and those targets share all the numbers, as a node's edges do.
 
-part routes, proofs/numbering, proofs/refusal
+part routes, proofs/numbering, proofs/refusal, proofs/repeating
 
 import ./counters { TrafficError, check_traffic, is_traffic_of }
 import ./cuts {
@@ -49,6 +49,7 @@ pub type Numbering {
   claim are_starts_sound(@graph, @tables, @starts, @start_values)
   claim @start_values[@graph.entry] == 0
   claim @tables.covers(@graph) and @tables.has_starts(@graph, @start_values)
+  claim come_from_cuts(@graph, @tables, @starts, @start_values)
 
 // Numbers a graph's routes, or fails if there are more than `max_routes`.
 pub fn Numbering.new(take graph: FlowGraph, max_routes: Int = Int.max_value()) -> Numbering
@@ -163,6 +164,7 @@ fn Numbering.of(
   cuts: [Bool],
   max_routes: Int,
 ) -> Numbering? {
+  proved require identical(search, Search(graph))
   proved require search.is_of(graph) and are_valid(graph, search, cuts)
   spec total = route_total(old graph, search, cuts)
 
@@ -179,6 +181,7 @@ fn Numbering.of(
   proof totals_agree(graph, search, cuts, tables)
   (starts, start_values) = try number_starts(graph, tables)
   if starts.total > max_routes { return none }
+  prove tables.cuts() == cuts
   Numbering { graph, tables, starts, start_values }
 }
 

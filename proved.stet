@@ -116,6 +116,28 @@ pub proof fn named_cuts_add_to_loops(graph: FlowGraph, named: [Int], limit: Int,
   search.finds_all(graph, Search(graph), graph.edges[edge].from)
 }
 
+// Two numberings of a graph that cut the same edges have the same numbers, however they were made.
+pub proof fn only_cuts_matter(a: Numbering, b: Numbering) {
+  require a.graph == b.graph and a.cut_edges() == b.cut_edges()
+  claim a.route_count() == b.route_count()
+  claim every edge in 0..a.graph.edges.size { a.increment(edge) == b.increment(edge) }
+  claim every node in 0..a.graph.node_count { a.start_value(node) == b.start_value(node) }
+
+  numbering.cuts_decide_numbers(a, b)
+}
+
+// Naming a numbering's cut edges gives that numbering again, under any limit that it fits.
+pub proof fn cut_edges_give_it_again(numbers: Numbering, limit: Int) {
+  require numbers.route_count() <= limit
+  claim identical(Numbering.with_cuts(numbers.graph, numbers.cut_edges(), limit), numbers)
+
+  numbering.cut_edges_name_cuts(numbers)
+  numbering.cuts_decide_numbers(
+    Numbering.with_cuts(numbers.graph, numbers.cut_edges(), limit),
+    numbers,
+  )
+}
+
 // An edge that no run can take has the increment 0, and isn't cut.
 pub proof fn unreached_edges_do_nothing(numbers: Numbering, edge: Int) {
   require 0 <= edge < numbers.graph.edges.size

@@ -117,7 +117,9 @@ spec fn are_starts_sound(graph: FlowGraph, tables: Tables, starts: Shares, value
 }
 
 // For each edge, whether it's cut.
-internal spec fn Numbering.cuts(self) -> [Bool] { @tables.steps.map(step => step.is_cut) }
+spec fn Tables.cuts(self) -> [Bool] { @steps.map(step => step.is_cut) }
+
+internal spec fn Numbering.cuts(self) -> [Bool] { @tables.cuts() }
 
 internal spec fn Numbering.has_cuts(self, cuts: [Bool]) -> Bool { @cuts() == cuts }
 
