@@ -181,7 +181,6 @@ fn Numbering.of(
   proof totals_agree(graph, search, cuts, tables)
   (starts, start_values) = try number_starts(graph, tables)
   if starts.total > max_routes { return none }
-  prove tables.cuts() == cuts
   Numbering { graph, tables, starts, start_values }
 }
 

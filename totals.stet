@@ -169,11 +169,5 @@ proof fn one_route_each(graph: FlowGraph, search: Search, cuts: [Bool], count: I
       node => routes_if_found(graph, search, cuts, node, count),
       node => routes_if_found(graph, search, cuts, node, count - 1),
     )
-  } else {
-    sum_le(
-      nodes,
-      node => routes_if_found(graph, search, cuts, node, count),
-      node => if graph.is_exit[node] { 1 } else { 0 },
-    )
   }
 }

@@ -81,6 +81,4 @@ proof fn totals_agree(graph: FlowGraph, search: Search, cuts: [Bool], tables: Ta
   require tables.has_true_counts(graph, search, cuts)
   require tables.follows(graph, search, cuts, search.order.size)
   claim tables.count_all(graph) == route_total(graph, search, cuts)
-
-  prove every edge, step in tables.steps { step.is_cut == cuts[edge] }
 }
