@@ -60,9 +60,9 @@ pub fn cuts_for(graph: FlowGraph, search: Search, named: [Int]) -> List<Bool> {
   claim every edge, is_cut in result { is_cut == is_given(graph, search, named, edge) }
   claim never panics
 
-  var cuts = graph.edges.map(edge => 0 <= search.ranks[edge.from] <= search.ranks[edge.to])
+  var cuts = copy search.closes_loop
   for edge in named {
-    if search.ranks[graph.edges[edge].from] >= 0 { cuts[edge] = true }
+    if search.is_found[graph.edges[edge].from] { cuts[edge] = true }
   }
 
   cuts
@@ -75,5 +75,5 @@ pub fn cuts_everywhere(graph: FlowGraph, search: Search) -> List<Bool> {
   claim every edge, ends in graph.edges { result[edge] == (search.rank(ends.from) >= 0) }
   claim never panics
 
-  graph.edges.map(edge => search.ranks[edge.from] >= 0)
+  graph.edges.map(edge => search.is_found[edge.from])
 }

@@ -10,11 +10,15 @@ pub type Search {
   // The nodes that the entry leads to, in postorder.
   pub readonly order: List<Int>,
   // For each node, its index in `order`, or -1 if it isn't there.
-  pub readonly ranks: List<i32>,
+  pub readonly ranks: ProofOnly<List<Int>>,
+  // For each node, whether it's in `order`.
+  pub readonly is_found: List<Bool>,
+  // For each edge, whether it led back to a node that the search was still inside.
+  pub readonly closes_loop: List<Bool>,
 }
   claim are_ranks_of(@order, @ranks)
 
-spec fn are_ranks_of(order: [Int], ranks: [i32]) -> Bool {
+spec fn are_ranks_of(order: [Int], ranks: [Int]) -> Bool {
   (every rank, node in order { 0 <= node < ranks.size and ranks[node] == rank })
     and every node, rank in ranks {
       rank == -1 or (0 <= rank < order.size and order[rank] == node)
@@ -34,6 +38,12 @@ pub spec fn Search.is_of(self, graph: FlowGraph) -> Bool {
     and @leaving.size == graph.node_count
     and (every node, edges in @leaving { graph.lists_edges_from(node, edges, graph.edges.size) })
     and @ranks[graph.entry] >= 0
+    and @is_found.size == graph.node_count
+    and (every node, rank in @ranks { @is_found[node] == (rank >= 0) })
+    and @closes_loop.size == graph.edges.size
+    and (every edge, ends in graph.edges {
+      @closes_loop[edge] == (0 <= @ranks[ends.from] <= @ranks[ends.to])
+    })
     and (every node, rank in @ranks {
       if rank >= 0 { graph.leads_to(graph.entry, node) }
     })
@@ -58,11 +68,14 @@ pub fn Search.new(graph: FlowGraph) -> Search {
   var order = List<Int>(), path: List<Visit> = [Visit { node: graph.entry }]
   var is_seen = List.filled(graph.node_count, false)
   is_seen[graph.entry] = true
-  var ranks = List.filled(graph.node_count, i32(-1))
+  var is_done = List.filled(graph.node_count, false)
+  var closes_loop = List.filled(graph.edges.size, false)
+  spec var ranks = List.filled(graph.node_count, -1)
   while not path.is_empty() {
     invariant is_seen.size == graph.node_count and ranks.size == graph.node_count
     invariant are_ranks_of(order, ranks) and is_seen[graph.entry]
-    invariant order.size == ranks.count(rank => rank >= 0)  // So a rank fits in an i32.
+    invariant is_done.size == graph.node_count and closes_loop.size == graph.edges.size
+    invariant every node, rank in ranks { is_done[node] == (rank >= 0) }
     invariant every visit in path {
       0 <= visit.node < graph.node_count
         and ranks[visit.node] == -1
@@ -99,12 +112,41 @@ pub fn Search.new(graph: FlowGraph) -> Search {
       }
     }
 
+    // An edge that's marked has a target that's finished no sooner than its source.
+    invariant every edge, ends in graph.edges {
+      if closes_loop[edge] {
+        is_seen[ends.from]
+          and is_seen[ends.to]
+          and (ranks[ends.to] == -1 or 0 <= ranks[ends.from] <= ranks[ends.to])
+      } else {
+        ranks[ends.from] == -1 or 0 <= ranks[ends.to] < ranks[ends.from]
+      }
+    }
+
+    invariant every edge, ends in graph.edges {
+      every j in 0..path.size {
+        every i in 0..j {
+          not (closes_loop[edge] and ends.from == path[i].node and ends.to == path[j].node)
+        }
+      }
+    }
+
+    // Any other that's been tried led to a node that's finished, or to the next on the path.
+    invariant every j, visit in path {
+      every i in 0..visit.tried {
+        edge = leaving[visit.node][i]
+        to = graph.edges[edge].to
+        closes_loop[edge] or ranks[to] >= 0 or (j + 1 < path.size and path[j + 1].node == to)
+      }
+    }
+
     decreases (is_seen.count(seen => not seen), path.size, untried(leaving, path))
 
     Visit { node, tried } = path[path.size - 1]
     if tried == leaving[node].size {
       _ = path.pop()
-      ranks[node] = i32(order.size)
+      spec ranks = ranks.with_item_at(node, order.size)
+      is_done[node] = true
       order.push(node)
       continue
     }
@@ -118,10 +160,12 @@ pub fn Search.new(graph: FlowGraph) -> Search {
 
       is_seen[to] = true
       path.push(Visit { node: to })
+    } else if not is_done[to] {
+      closes_loop[edge] = true
     }
   }
 
-  Search { leaving, order, ranks }
+  Search { leaving, order, ranks: proof_only(ranks), is_found: is_done, closes_loop }
 }
 
 // How many edges are left to try at the end of the path.
