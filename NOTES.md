@@ -45,9 +45,10 @@ None.
 - Naming an edge that doesn't exist is an error, which gives the first such number in the list.
 - Fitting adds no cut to a graph that already fits, and keeps the named cuts. The same input always
   gives the same cuts.
-- Added cuts should carry little of the expected traffic, but needn't be the best possible.
+- Added cuts should carry little of the expected traffic, but needn't be the best possible. They're
+  the same as with no traffic, unless others are found that carry less.
 - Fitting refuses the traffic that placing counters would, even if no cut is needed. An empty list
-  is traffic of the wrong size, unless the graph has no edges. Traffic of all zeros is like none.
+  is traffic of the wrong size, unless the graph has no edges.
 - A named edge that doesn't exist is reported first, then bad traffic, and then too many routes.
 
 ### Counters

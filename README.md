@@ -39,17 +39,67 @@ demo/main.stet monitors a workflow an edge at a time. Run it with `stet run demo
 kind and dead code. A *completed run* follows edges from the entry, and stops at an exit.
 
 ## Numbering routes
-An edge that closes a loop is *cut*. A *route* starts at the entry or at a cut edge's target, and
-either stops at an exit or ends with a cut edge. So a run is a series of routes.
+An edge that closes a loop is *cut*, and you can have others cut too. A *route* starts at the entry
+or at a cut edge's target, and either stops at an exit or ends with a cut edge. So a run is a series
+of routes.
 
 | Call | What it does |
 |-|-|
 | `Numbering(graph, max_routes)` | Fails with `TooManyRoutes` above the limit, which is 2^63 - 1 if you leave it out. |
+| `Numbering.with_cuts(graph, cuts, max_routes)` | The same, but also cuts the edges that you name, if the entry leads to them. Fails with `NoSuchEdge` for one that doesn't exist. |
+| `Numbering.fitted(graph, max_routes, cuts, traffic)` | Like `with_cuts`, but adds cuts until the graph fits. All but the graph may be left out. Fails with `TrafficError` where `Placement` would. |
+| `cut_edges()` | Every cut edge, in rising order. Pass them to `with_cuts` to get the same numbers again. |
 | `route_count()` | The routes' numbers are `0..route_count()`. |
 | `follow(edit sum, edge)` | Tracks a live run, from a sum of 0. Returns a route's number at each cut edge. At the exit, the sum is the last route's. |
 | `increment(edge)`, `is_cut(edge)`, `start_value(node)` | For instrumenting code yourself: add each edge's increment, and after a cut edge, record the sum and set it to the target's start value. |
 | `encode(route)`, `encode_run(edges)` | A route's number, or those of a completed run. They fail with `RouteError` for anything else. |
 | `decode(number)` | The route's start and edges, or none if no route has that number. |
+
+## Fitting a large graph
+Fitting always succeeds if the limit is at least the number of edges plus the number of exits. Below
+that, it may fail with `TooManyRoutes`. Run this example with `stet run demo/fitting.stet`.
+
+```stet
+import local/pathprofile { FlowGraph, Numbering }
+
+fn main() {
+  // 200 two-way branches in a row make 2^200 routes. Runs nearly always take the even edges.
+  edges = List.filled_by(400, edge => (edge / 2, edge / 2 + 1))
+  graph = FlowGraph(201, edges, entry: 0, exits: [200])
+  traffic = List.filled_by(400, edge => if edge % 2 == 0 { 99 } else { 1 })
+
+  // Edge 200 is a call, so a route should end there.
+  numbering = Numbering.fitted(graph, max_routes: 65_536, cuts: [200], traffic: traffic)
+  cuts = numbering.cut_edges()
+  Console.print("{numbering.route_count()} routes, with {cuts.size} edges cut")
+  profile = numbering.encode_run(List.filled_by(200, node => 2 * node))
+
+  // Days later, the graph and the cuts are enough to decode the profile.
+  later = Numbering.with_cuts(graph, cuts)
+  for number in profile {
+    route = later.decode(number) else panic("it's a route's number")
+    Console.print("route {number} takes {route.edges.size} edges from node {route.start}")
+  }
+}
+```
+```
+56173 routes, with 186 edges cut
+route 0 takes 101 edges from node 0
+route 28435 takes 99 edges from node 101
+```
+Only quiet edges were added, so the busy run is whole but for the named cut. Save `cut_edges()` with
+a profile, along with the graph, whose edges have to stay in the same order.
+
+**The rule.** A graph that already fits gets no more cuts. Otherwise, working back from the exits,
+*an edge is cut if more routes go on from its target than its weight times a scale*, and more than
+one. The scale is the largest that 16 steps of bisection find to fit.
+- With no traffic, the edges into a node share a weight of 1 equally.
+- With traffic, an edge's weight is its traffic, and 0 counts as a tiny amount. But one with at most
+  8 times the traffic of the quietest edge into the same node weighs the same as that edge, so that
+  they're cut together. These cuts are used if they carry less traffic than those for no traffic.
+
+The cuts aren't always the best possible. Choosing them takes 16 passes over the graph, or 32 with
+traffic.
 
 ## Counting edges
 | Call | What it does |
@@ -68,19 +118,33 @@ edge uses. Calls that take one edge's number panic if there's no such edge.
 `FlowGraph` accepts just the valid graphs of up to 2^30 nodes and edges, and keeps them as given.
 For every such graph:
 
-**Numbering**
+**Numbering, whichever edges are cut**
 - No two routes have the same number, and the numbers are exactly 0 to one less than the count.
   A route's number is its start value plus its edges' increments.
 - Decoding a route's number gives back the same start and edges. `encode` accepts just the routes,
   and `decode` just their numbers.
-- A graph is refused if it has more than `max_routes` routes, and never otherwise.
-- Routes start at the entry and at cut edges' targets, and nowhere else. Only an edge on a loop is
-  cut. An edge that the entry doesn't lead to has the increment 0, and isn't cut.
+- Routes start at the entry and at cut edges' targets, and nowhere else. An edge that the entry
+  doesn't lead to has the increment 0, and isn't cut.
 - Along any run from the entry, complete or not, `follow` never panics and its sum never overflows.
   It returns a number at just the cut edges. Each decodes to the edges since the last one, and so
   does the sum at an exit.
 - `encode_run` accepts just the completed runs. It gives the numbers of routes that join up to make
   that run. One ends at each cut edge, and the last stops at the exit.
+
+- Two numberings of a graph that cut the same edges have the same count, increments and start
+  values. `cut_edges` lists just those edges, in rising order, and `with_cuts` turns that list back
+  into the same numbering, under any limit that it fits.
+
+**Cuts and limits**
+- `Numbering` only cuts edges that are on loops. `with_cuts` cuts the same ones, and the named edges
+  that the entry leads to, and no others.
+- `with_cuts` and `fitted` fail with `NoSuchEdge` just when a named edge doesn't exist. If they all
+  do, `fitted` fails with `TrafficError` just when `Placement` would.
+- Otherwise `Numbering` and `with_cuts` refuse a graph if it has more than `max_routes` routes with
+  their cuts, and never if it doesn't.
+- A fitted numbering never has more than `max_routes` routes. It has every cut that `with_cuts`
+  would make, and no other if those fit. It isn't refused for its routes if they do, or if the limit
+  is at least the edges plus the exits.
 
 **Counters**
 - `Placement` accepts any traffic that has a number for each edge, with none negative. Its
@@ -93,16 +157,18 @@ For every such graph:
 - Whatever the readings, it never returns a negative count, or one that differs from its reading.
 
 **Every call returns**
-- `FlowGraph`, `Numbering`, `Placement`, `encode`, `encode_run`, `decode` and `reconstruct` return
-  or fail with their error, for any input. They never panic or loop forever.
+- `FlowGraph`, `Numbering`, `with_cuts`, `fitted`, `Placement`, `encode`, `encode_run`, `decode` and
+  `reconstruct` return or fail with their error, for any input. They never panic or loop forever.
 - `increment`, `is_cut` and `counter_on` never panic for an edge that exists, and `start_value`
-  never does at all.
+  and `cut_edges` never do at all.
 
 ### Where the proofs stop
 - They assume that memory doesn't run out, and the claims of Stet's std and `graph` packages.
 - Routes, and so their count, are defined by the edges that are cut. Which of a loop's edges gets
   cut is only tested. The count that decides a refusal is worked out in totals.stet, with no
   overflow, and it's proved to be the number of routes for every graph that's accepted.
+- Which edges fitting adds isn't proved. Its choice is checked against the limit on every call, and
+  if that failed, it would cut every edge, which is proved to be enough for the promise above.
 - If a loop has two ways in, listing the edges in another order may cut it elsewhere. That can
   change the count, and so whether the graph is refused.
 - Readings that no completed runs could give aren't always refused.
@@ -117,12 +183,16 @@ The laws about several calls are in proved.stet. `stet prove --list-claims` list
 rather than let a misused sum wrap around.
 
 ## What's only tested
-- That the cut edges are the back edges of a depth-first search that tries edges in order. They're
-  compared with a recursive search, and the search's order with the `graph` package's.
+- That the edges cut for loops are the back edges of a depth-first search that tries edges in order.
+  They're compared with a recursive search, and the search's order with the `graph` package's.
+- That fitting adds few cuts, that they carry little traffic, and that it doesn't fall back on
+  cutting every edge. It's tried on rows of branches, drawn functions and random graphs.
 - Which of its numbers each route gets, on a few examples.
 - That the limit is 2^63 - 1 if you leave it out.
-- Which error a bad graph, route, traffic or reading gets, and what each message says.
-- That graphs of a million nodes work (test/large.stet).
+- Which error a bad graph, route, traffic or reading gets, which edge `NoSuchEdge` names, and what
+  each message says.
+- That graphs of a million nodes work, and that a million edges are fitted within 10 seconds
+  (test/large.stet).
 
 The proved rules are also tested against models that list every route, try every set of edges, and
 count every step of a run. Those run on every graph of three nodes without parallel edges, and on
