@@ -131,8 +131,9 @@ pub proof fn cut_edges_give_it_again(numbers: Numbering, limit: Int) {
   require numbers.route_count() <= limit
   claim identical(Numbering.with_cuts(numbers.graph, numbers.cut_edges(), limit), numbers)
 
-  // The same edges are cut, and those decide all the rest.
   numbering.cut_edges_name_cuts(numbers)
+
+  // The same edges are cut, and those decide all the rest.
   numbering.cuts_decide_numbers(
     Numbering.with_cuts(numbers.graph, numbers.cut_edges(), limit),
     numbers,

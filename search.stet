@@ -74,17 +74,12 @@ pub fn Search.new(graph: FlowGraph) -> Search {
   while not path.is_empty() {
     invariant is_seen.size == graph.node_count and ranks.size == graph.node_count
     invariant are_ranks_of(order, ranks) and is_seen[graph.entry]
-    invariant is_done.size == graph.node_count and closes_loop.size == graph.edges.size
     invariant every node, rank in ranks { is_done[node] == (rank >= 0) }
     invariant every visit in path {
       0 <= visit.node < graph.node_count
         and ranks[visit.node] == -1
         and is_seen[visit.node]
         and 0 <= visit.tried <= leaving[visit.node].size
-    }
-
-    invariant every visit in path {
-      every i in 0..visit.tried { is_seen[graph.edges[leaving[visit.node][i]].to] }
     }
 
     invariant every j in 0..path.size {
