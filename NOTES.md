@@ -13,9 +13,14 @@ None.
    named cuts. A number never wraps around.
 5. A fitted numbering never has more routes than my limit. It's never refused for its routes if it
    already fits, or if the limit is at least the edges plus the exits.
-6. The graph and its list of cut edges are all that I need to get the same numbers again.
+6. The graph and its list of cut edges are all that I need to get the same numbers again. That
+   holds for a route's number even if my increments suited some traffic.
 7. Counters go on just the edges outside a heaviest spanning tree.
 8. Counts that are rebuilt from completed runs are the true counts, exactly.
+9. When I ask for increments that suit my traffic, the busiest edge out of each node that the entry
+   leads to, and that isn't an exit, has the increment 0. Among edges that tie, it's the earliest.
+10. A bad guess at the traffic only costs time. A run's sums never wrap around, and they decode to
+    the edges it took.
 
 ## Other rules
 ### Graphs
@@ -50,6 +55,12 @@ None.
 - Fitting refuses the traffic that placing counters would, even if no cut is needed. An empty list
   is traffic of the wrong size, unless the graph has no edges.
 - A named edge that doesn't exist is reported first, then bad traffic, and then too many routes.
+
+### Increments that suit the traffic
+- They're asked of a numbering that's already made, so its own refusals come before one for this
+  traffic. It needn't be the traffic that the numbering was fitted with.
+- The busiest edge has the increment 0 even if it leads to a dead end.
+- Asking again gives the same increments as if only the last traffic had been given.
 
 ### Counters
 - The number of runs isn't known when counts are rebuilt. As in Knuth's method, an imaginary edge
