@@ -364,3 +364,11 @@ pub fn Numbering.start_value(self, node: Int) -> Int? {
 
   try @start_values.get(node)
 }
+
+// What the sum is when a run begins, which is the entry's start value.
+pub fn Numbering.initial_sum(self) -> Int {
+  claim @start_value(@graph.entry) == result
+  claim never panics
+
+  @start_values[@graph.entry] else panic("routes start at the entry")
+}

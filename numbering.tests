@@ -24,6 +24,13 @@ test "a loop is cut at the edge that goes back, and its head starts routes too" 
   expect numbering.start_value(each(-1, 2, 4, 5)) is none
 }
 
+test "a run's sum begins at 0, whichever node is the entry" {
+  graph = FlowGraph(3, [(0, 1), (1, 2), (2, 0)], entry: each(0..3), exits: [1])
+  expect Numbering(graph).initial_sum() == 0
+  expect Numbering.with_cuts(graph, [0, 1]).initial_sum() == 0
+  expect Numbering.fitted(graph, 4, traffic: [1, 2, 3]).initial_sum() == 0
+}
+
 test "a caller's limit is the most routes that are allowed" {
   expect Numbering(diamond(), max_routes: 2).route_count() == 2
   expect Numbering(diamond(), max_routes: 1) fails TooManyRoutes { limit: 1 }

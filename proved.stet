@@ -63,7 +63,8 @@ pub fn live_runs_decode(numbers: Numbering, run: [Int]) -> Bool {
   claim never panics
   claim terminates
 
-  var sum = 0, node = numbers.graph.entry, route = Route { start: node, edges: [] }
+  var sum = numbers.initial_sum(), node = numbers.graph.entry
+  var route = Route { start: node, edges: [] }
   for at, edge in run {
     invariant node
       == if at == 0 { numbers.graph.entry } else { numbers.graph.edges[run[at - 1]].to }

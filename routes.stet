@@ -107,7 +107,7 @@ fn Numbering.edges_from(self, start: Int, number: Int) -> List<Int> {
   }
 }
 
-// Tracks a run as it happens. Begin with a sum of 0, and call this for each edge that the run
+// Tracks a run as it happens. Begin with `initial_sum()`, and call this for each edge that the run
 // takes. A cut edge ends a route, and then its number is returned. When the run stops at an exit,
 // the sum is the last route's number. Nothing checks that the edges join up.
 pub fn Numbering.follow(self, edit sum: Int, edge: Int) -> Int? {
@@ -166,7 +166,7 @@ pub fn Numbering.encode_run(self, run: [Int]) -> List<Int> fails RouteError {
   claim never panics
   claim terminates
 
-  var numbers = List<Int>(), sum = 0, node = @graph.entry
+  var numbers = List<Int>(), sum = @initial_sum(), node = @graph.entry
   spec var begin = 0  // Where the current route began in the run.
   for at, edge in run {
     invariant @graph.completes_from(@graph.entry, run) == @graph.completes_from(node, run[at..])

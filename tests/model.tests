@@ -84,7 +84,7 @@ pub fn routes_of(numbering: Numbering, run: [Int]) -> List<Route> {
 
   expect edges == run
 
-  var sum = 0
+  var sum = numbering.initial_sum()
   live = run.filter_map(edge => numbering.follow(edit sum, edge))
   expect numbering.encode_run(run) == live + [sum]
   routes
