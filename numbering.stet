@@ -7,7 +7,7 @@
 // An edge that closes a loop is cut, and others may be. A cut edge ends its route, and the next
 // starts at its target. The entry and those targets share all the numbers, as a node's edges do.
 
-part routes, proofs/numbering, proofs/refusal, proofs/repeating
+part routes, suiting, proofs/numbering, proofs/refusal, proofs/repeating
 
 import ./counters { TrafficError, check_traffic, is_traffic_of }
 import ./cuts {
