@@ -50,13 +50,24 @@ fn check_fitted(name: Str, graph: FlowGraph, limit: Int, traffic: [Int]?, run: [
   if later.encode_run(run) != numbering.encode_run(run) { panic("{name}: its numbers changed") }
 }
 
+fn check_suited_row(row: FlowGraph, evens: [Int]) {
+  traffic = List.filled_by(row.edges.size, edge => 1 + 98 * (edge % 2))
+  start = Clock.monotonic()
+  numbering = Numbering.fitted(row, 1 << 31, traffic: traffic).suited_to(traffic)
+  if Clock.monotonic() - start > 10s { panic("a suited row: it took more than 10 seconds") }
+  if evens.any(edge => numbering.increment(edge + 1) != 0) { panic("a suited row: busy edges add") }
+  check_run("a suited row", numbering, evens)
+}
+
 fn check(name: Str, graph: FlowGraph, route_count: Int, runs: [List<Int>]) {
   numbering = Numbering(graph)
   if numbering.route_count() != route_count { panic("{name}: wrong route count") }
 
+  suited = numbering.suited_to(List.filled_by(graph.edges.size, edge => edge * 7919 % 1009))
   var counts = List.filled(graph.edges.size, 0)
   for run in runs {
     check_run(name, numbering, run)
+    if suited.encode_run(run) != numbering.encode_run(run) { panic("{name}: suiting renumbers") }
     for edge in run { counts[edge] += 1 }
   }
 
@@ -84,6 +95,7 @@ fn main() {
   check_fitted("a row", row, 1 << 31, none, evens)
   check_fitted("a row with traffic", row, 1 << 31, along.map(edge => 99 - 98 * (edge % 2)), evens)
   check_fitted("a row with no room", row, size + 1, none, evens)
+  check_suited_row(row, evens)
   check_fitted("fitted loops", loops, 2 * size + 1, none, along)
 
   check("scattered nodes", FlowGraph(size, [(0, 1)], 0, [1]), 1, [[0]])
