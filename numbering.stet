@@ -6,8 +6,10 @@
 //
 // An edge that closes a loop is cut, and others may be. A cut edge ends its route, and the next
 // starts at its target. The entry and those targets share all the numbers, as a node's edges do.
+//
+// Increments may then be shifted to suit the traffic, as suiting.stet says. The shares never move.
 
-part routes, suiting, proofs/numbering, proofs/refusal, proofs/repeating
+part routes, suiting, proofs/numbering, proofs/refusal, proofs/repeating, proofs/suiting
 
 import ./counters { TrafficError, check_traffic, is_traffic_of }
 import ./cuts {
@@ -15,7 +17,7 @@ import ./cuts {
 }
 import ./fitting
 import ./flow { FlowGraph }
-import ./search { Search }
+import ./search { Search, finds_all }
 import ./shares { Share, Shares }
 import ./totals { route_total, routes_from }
 
@@ -37,6 +39,8 @@ type Tables {
   steps: List<Step>,
   // For each node, how many were numbered before it.
   ranks: ProofOnly<List<Int>>,
+  // For each node, how much higher a run's sum is there than with plain increments.
+  shifts: ProofOnly<List<Int>>,
 }
 
 pub type Numbering {
@@ -47,9 +51,9 @@ pub type Numbering {
 }
   claim @tables.is_sound(@graph)
   claim are_starts_sound(@graph, @tables, @starts, @start_values)
-  claim @start_values[@graph.entry] == 0
+  claim @start_values[@graph.entry] == @tables.shift(@graph.entry)
   claim @tables.covers(@graph) and @tables.has_starts(@graph, @start_values)
-  claim come_from_cuts(@graph, @tables, @starts, @start_values)
+  claim come_from_cuts(@graph, @tables, @starts)
 
 // Numbers a graph's routes, or fails if there are more than `max_routes`.
 pub fn Numbering.new(take graph: FlowGraph, max_routes: Int = Int.max_value()) -> Numbering
@@ -58,7 +62,7 @@ pub fn Numbering.new(take graph: FlowGraph, max_routes: Int = Int.max_value()) -
   spec total = route_total(old graph, Search(old graph), loops)
 
   claim if succeeds {
-    result.graph == old graph and result.route_count() <= max_routes
+    result.graph == old graph and result.route_count() <= max_routes and result.is_plain()
   }
 
   claim if total <= max_routes {
@@ -92,6 +96,7 @@ pub fn Numbering.with_cuts(
       and result.graph == old graph
       and result.route_count() == total
       and result.has_cuts(wanted)
+      and result.is_plain()
   } else {
     fails TooManyRoutes { limit: max_routes }
   }
@@ -134,6 +139,7 @@ pub fn Numbering.fitted(
     result.graph == old graph
       and result.route_count() <= max_routes
       and keeps(result.cuts(), wanted)
+      and result.is_plain()
   }
 
   claim never panics
@@ -170,7 +176,10 @@ fn Numbering.of(
 
   claim (result is not none) == (total <= max_routes)
   claim if result is some(numbering) {
-    numbering.graph == old graph and numbering.route_count() == total and numbering.has_cuts(cuts)
+    numbering.graph == old graph
+      and numbering.route_count() == total
+      and numbering.has_cuts(cuts)
+      and numbering.is_plain()
   }
 
   claim never panics
@@ -189,6 +198,7 @@ fn Tables.of(graph: FlowGraph, search: Search, cuts: [Bool]) -> Tables? {
   proved require search.is_of(graph) and are_valid(graph, search, cuts)
   claim if result is some(tables) {
     tables.is_sound(graph)
+      and tables.is_plain()
       and tables.follows(graph, search, cuts, search.order.size)
       and tables.has_true_counts(graph, search, cuts)
   }
@@ -201,10 +211,11 @@ fn Tables.of(graph: FlowGraph, search: Search, cuts: [Bool]) -> Tables? {
     forks: List.filled(graph.node_count, none),
     steps: List.filled(graph.edges.size, Step {}),
     ranks: proof_only(List.filled(graph.node_count, 0)),
+    shifts: proof_only(List.filled(graph.node_count, 0)),
   }
 
   for rank, node in search.order {
-    invariant tables.is_sound(graph) and tables.ranks_are_below(rank)
+    invariant tables.is_sound(graph) and tables.is_plain() and tables.ranks_are_below(rank)
     invariant tables.follows(graph, search, cuts, rank)
       and tables.has_true_counts(graph, search, cuts)
 
@@ -228,7 +239,7 @@ fn Tables.number_node(
   rank: ProofOnly<Int>,
 ) -> Bool {
   require 0 <= node < @forks.size and @forks[node] is none
-  proved require @is_sound(graph) and @ranks_are_below(rank) and rank >= 0
+  proved require @is_sound(graph) and @is_plain() and @ranks_are_below(rank) and rank >= 0
   proved require graph.lists_edges_from(node, leaving, graph.edges.size)
   proved require cuts.size == graph.edges.size
   proved require every edge in leaving { cuts[edge] or @is_numbered(graph.edges[edge].to) }
@@ -236,7 +247,10 @@ fn Tables.number_node(
 
   claim result == (count <= Int.max_value())
   claim if result { @count_from(node) == count }
-  claim if result { @is_sound(graph) and @ranks_are_below(rank + 1) }
+  claim if result {
+    @is_sound(graph) and @is_plain() and @ranks_are_below(rank + 1)
+  }
+
   claim if result {
     @forks[node] is not none
       and every other in 0..@forks.size { other == node or @forks[other] == (old @forks)[other] }
@@ -283,7 +297,7 @@ fn Tables.number_node(
 // Shares all the routes among the nodes where one can start, and lists where each node's share
 // begins. Returns none if their count overflows.
 fn number_starts(graph: FlowGraph, tables: Tables) -> (Shares, List<Int?>)? {
-  proved require tables.is_sound(graph) and tables.covers(graph)
+  proved require tables.is_sound(graph) and tables.is_plain() and tables.covers(graph)
   claim (result is none) == (tables.count_all(graph) > Int.max_value())
   claim if result is some((starts, _)) { starts.total == tables.count_all(graph) }
   claim if result is some((starts, values)) {
@@ -357,17 +371,19 @@ pub fn Numbering.cut_edges(self) -> List<Int> {
   edges
 }
 
-// What the sum is when a route starts at this node. That's 0 for the entry, and none for anything
-// but the entry or the target of a cut edge.
+// What the sum is when a route starts at this node. That's none for anything but the entry or the
+// target of a cut edge.
 pub fn Numbering.start_value(self, node: Int) -> Int? {
   claim never panics
 
   try @start_values.get(node)
 }
 
-// What the sum is when a run begins, which is the entry's start value.
+// What the sum is when a run begins, which is the entry's start value. That's 0, unless the
+// increments were made to suit some traffic.
 pub fn Numbering.initial_sum(self) -> Int {
   claim @start_value(@graph.entry) == result
+  claim if @is_plain() { result == 0 }
   claim never panics
 
   @start_values[@graph.entry] else panic("routes start at the entry")

@@ -32,6 +32,13 @@ pub fn cutting_takes_any_input(graph: FlowGraph, limit: Int, cuts: [Int], traffi
   _ = numbers.cut_edges()
 }
 
+pub fn suiting_takes_any_input(numbers: Numbering, traffic: [Int]) {
+  claim never panics
+
+  suited = numbers.suited_to(traffic) catch _ { return }
+  _ = suited.initial_sum()
+}
+
 pub fn placement_takes_any_input(graph: FlowGraph, traffic: [Int], readings: [Int]) {
   claim never panics
 
@@ -72,6 +79,7 @@ pub fn live_runs_decode(numbers: Numbering, run: [Int]) -> Bool {
     invariant sum == numbers.number_of(route) and numbers.has_room(sum, node)
 
     proof numbering.may_end(numbers, route, node, [edge])
+    proof numbering.sum_stays_in_range(numbers, sum, node, edge)
     route.edges.push(edge)
     node = numbers.graph.edges[edge].to
     if numbers.follow(edit sum, edge) is some(number) {
@@ -117,28 +125,49 @@ pub proof fn named_cuts_add_to_loops(graph: FlowGraph, named: [Int], limit: Int,
   search.finds_all(graph, Search(graph), graph.edges[edge].from)
 }
 
-// Two numberings of a graph that cut the same edges have the same numbers, however they were made.
-pub proof fn only_cuts_matter(a: Numbering, b: Numbering) {
+// Two numberings of a graph that cut the same edges give each route the same number, however they
+// were made. Unless one suits some traffic, they have the same increments and start values too.
+pub proof fn only_cuts_matter(a: Numbering, b: Numbering, number: Int) {
   require a.graph == b.graph and a.cut_edges() == b.cut_edges()
-  claim a.route_count() == b.route_count()
-  claim every edge in 0..a.graph.edges.size { a.increment(edge) == b.increment(edge) }
-  claim every node in 0..a.graph.node_count { a.start_value(node) == b.start_value(node) }
+  claim a.route_count() == b.route_count() and a.decode(number) == b.decode(number)
+  claim if a.is_plain() and b.is_plain() {
+    (every edge in 0..a.graph.edges.size { a.increment(edge) == b.increment(edge) })
+      and every node in 0..a.graph.node_count { a.start_value(node) == b.start_value(node) }
+  }
 
-  numbering.cuts_decide_numbers(a, b)
+  numbering.cuts_decide_numbers(a, b, number)
+  if a.is_plain() and b.is_plain() { numbering.cuts_decide_plain_increments(a, b) }
 }
 
-// Naming a numbering's cut edges gives that numbering again, under any limit that it fits.
-pub proof fn cut_edges_give_it_again(numbers: Numbering, limit: Int) {
+// Naming a numbering's cut edges gives its numbers again, under any limit that it fits. Unless it
+// suits some traffic, that's the very same numbering.
+pub proof fn cut_edges_give_it_again(numbers: Numbering, limit: Int, number: Int) {
   require numbers.route_count() <= limit
-  claim identical(Numbering.with_cuts(numbers.graph, numbers.cut_edges(), limit), numbers)
+  claim Numbering.with_cuts(numbers.graph, numbers.cut_edges(), limit).decode(number)
+    == numbers.decode(number)
+  claim if numbers.is_plain() {
+    identical(Numbering.with_cuts(numbers.graph, numbers.cut_edges(), limit), numbers)
+  }
 
   numbering.cut_edges_name_cuts(numbers)
 
   // The same edges are cut, and those decide all the rest.
-  numbering.cuts_decide_numbers(
-    Numbering.with_cuts(numbers.graph, numbers.cut_edges(), limit),
-    numbers,
-  )
+  if Numbering.with_cuts(numbers.graph, numbers.cut_edges(), limit) returns again {
+    numbering.cuts_decide_numbers(again, numbers, number)
+    if numbers.is_plain() { numbering.cuts_decide_plain_increments(again, numbers) }
+  }
+}
+
+// Whatever traffic is expected, the same edges are cut, and each number means the same route.
+pub proof fn traffic_changes_no_number(numbers: Numbering, traffic: [Int], number: Int) {
+  claim if numbers.suited_to(traffic) returns suited {
+    suited.decode(number) == numbers.decode(number)
+      and every edge in 0..numbers.graph.edges.size { suited.is_cut(edge) == numbers.is_cut(edge) }
+  }
+
+  if counters.is_traffic_of(numbers.graph, traffic) {
+    numbering.cuts_decide_numbers(numbers.suited_to(traffic), numbers, number)
+  }
 }
 
 // An edge that no run can take has the increment 0, and isn't cut.

@@ -54,10 +54,10 @@ pub fn Numbering.encode(self, route: Route) -> Int fails RouteError {
     invariant sum == (@start_value(route.start) else 0) + @sum_of(route.edges[..at])
     invariant @is_route(route)
       == if is_over { at == route.edges.size } else { @is_way_on(node, route.edges[at..]) }
-    invariant is_over or @tables.is_numbered(node)
-    invariant 0 <= sum <= @route_count() - if is_over { 1 } else { @tables.count_from(node) }
+    invariant if is_over { 0 <= sum < @route_count() } else { @has_room(sum, node) }
 
     if is_over or not @graph.leaves(edge, node) { fail :bad_step(at) }
+    proof sum_stays_in_range(self, sum, node, edge)
     sum += @increment(edge)
     node = @graph.edges[edge].to
     is_over = @is_cut(edge)
@@ -83,13 +83,14 @@ pub fn Numbering.decode(self, number: Int) -> Route? {
 // The edges of the route that has this number among those that go on from `start`.
 fn Numbering.edges_from(self, start: Int, number: Int) -> List<Int> {
   proved require 0 <= number < @tables.count_from(start)
-  claim @is_way_on(start, result) and @sum_of(result) == number
+  claim @is_way_on(start, result) and @number_from(start, result) == number
   claim never panics
   claim terminates
 
   var edges = List<Int>(), node = start, left = number
   loop {
-    invariant 0 <= left < @tables.count_from(node) and @sum_of(edges) + left == number
+    invariant 0 <= left < @tables.count_from(node)
+    invariant @number_from(start, edges) - @tables.shift(node) + left == number
     invariant @goes_to(start, edges, node)
     decreases @tables.ranks[node]
 
@@ -113,6 +114,8 @@ fn Numbering.edges_from(self, start: Int, number: Int) -> List<Int> {
 pub fn Numbering.follow(self, edit sum: Int, edge: Int) -> Int? {
   require 0 <= edge < @graph.edges.size
   claim (result is not none) == @is_cut(edge)
+  claim (result else sum) == old sum + @increment(edge)
+  claim if @is_cut(edge) { @start_value(@graph.edges[edge].to) == sum }
 
   sum += @increment(edge)
   if not @is_cut(edge) { return none }
@@ -182,6 +185,7 @@ pub fn Numbering.encode_run(self, run: [Int]) -> List<Int> fails RouteError {
 
     proof joins(self, @node_after(run, begin), run[begin..at], node, [edge])
     if not @graph.leaves(edge, node) { fail :bad_step(at) }
+    proof sum_stays_in_range(self, sum, node, edge)
     if @follow(edit sum, edge) is some(number) {
       numbers.push(number)
       spec begin = at + 1

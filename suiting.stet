@@ -11,28 +11,130 @@ part of numbering
 // unless that node is an exit. It takes each edge's expected `traffic`, as for counters. Other
 // increments may be negative, and a run's sum has to begin at `initial_sum()`, which may not be 0.
 pub fn Numbering.suited_to(take self, traffic: [Int]) -> Numbering fails TrafficError {
-  check_traffic(@graph, traffic)
-  Numbering { graph, tables, starts, start_values } = take self
-  search = Search(graph)
+  spec before = old self
 
-  var steps = tables.steps, shifts = List.filled(graph.node_count, 0)
-  for node in search.order {
-    // In postorder, the target of an uncut edge already has its shift.
-    leaving = search.leaving[node]
-    for edge in leaving {
-      if not steps[edge].is_cut { steps[edge].increment += shifts[graph.edges[edge].to] }
+  claim succeeds == is_traffic_of(before.graph, traffic)
+  claim if succeeds {
+    result.graph == before.graph
+      and result.route_count() == before.route_count()
+      and result.has_cuts(before.cuts())
+  }
+
+  claim if succeeds {
+    every edge, ends in before.graph.edges {
+      if before.graph.leads_to(before.graph.entry, ends.from)
+          and not before.graph.is_exit[ends.from]
+          and is_busiest(before.graph, traffic, edge) {
+        result.increment(edge) == 0
+      }
     }
+  }
+
+  claim never panics
+  claim terminates
+
+  check_traffic(@graph, traffic)
+  search = Search(@graph)
+  proof order_agrees(self)
+  prove every ends in @graph.edges {
+    if @graph.leads_to(@graph.entry, ends.from) { search.rank(ends.from) >= 0 }
+  } by {
+    finds_all(@graph, search, ends.from)
+  }
+
+  shifts = @tables.shifts_for(@graph, search, traffic)
+  Numbering { graph, tables, starts, start_values } = take self
+  values = shifted_values(start_values, shifts)
+  shifted = tables.shifted(graph, shifts)
+  proof shifting_keeps_shares(graph, before.tables, shifted, starts)
+  Numbering { graph, tables: shifted, starts, start_values: values }
+}
+
+// Every other edge out of the same node has less traffic, or has the same and comes later.
+pub spec fn is_busiest(graph: FlowGraph, traffic: [Int], edge: Int) -> Bool {
+  traffic.size == graph.edges.size and 0 <= edge < traffic.size and every other in 0..traffic.size {
+    if other != edge and graph.edges[other].from == graph.edges[edge].from {
+      traffic[other] < traffic[edge] or (traffic[other] == traffic[edge] and other > edge)
+    }
+  }
+}
+
+// How far to shift each node, so that nothing is left on its busiest edge.
+fn Tables.shifts_for(self, graph: FlowGraph, search: Search, traffic: [Int]) -> List<Int> {
+  proved require @is_sound(graph) and search.is_of(graph) and traffic.size == graph.edges.size
+  proved require @is_in_order(graph, search)
+  claim @can_shift(graph, result)
+  claim @frees_busiest(graph, search, traffic, result, search.order.size)
+  claim never panics
+
+  var shifts = List.filled(graph.node_count, 0)
+  for rank, node in search.order {
+    invariant @can_shift(graph, shifts) and @frees_busiest(graph, search, traffic, shifts, rank)
 
     if graph.is_exit[node] { continue }
-    busiest = leaving.max_by(edge => traffic[edge]) else continue
-    shifts[node] = steps[busiest].increment
-    for edge in leaving { steps[edge].increment -= shifts[node] }
+    busiest = search.leaving[node].max_by(edge => traffic[edge]) else continue
+    prove every edge, ends in graph.edges {
+      if ends.from == node and is_busiest(graph, traffic, edge) { edge == busiest }
+    }
+
+    proof shift_has_room(self, graph, shifts, busiest)
+
+    // In postorder, the target of an uncut edge already has its shift.
+    shifts[node] = @steps[busiest].carrying(shifts[graph.edges[busiest].to])
   }
 
-  var values = start_values
-  for share in starts.items {
-    if edit values[share.owner] is some(value) { value += shifts[share.owner] }
+  shifts
+}
+
+// The increment, once the edge's target has been shifted this far.
+fn Step.carrying(self, shift: Int) -> Int {
+  if @is_cut { @increment } else { @increment + shift }
+}
+
+fn Tables.shifted(take self, graph: FlowGraph, shifts: [Int]) -> Tables {
+  proved require @is_sound(graph) and @can_shift(graph, shifts)
+  claim result.is_shifted_from(graph, old self, shifts)
+  claim never panics
+
+  spec before = self
+  var steps = take @steps
+  for edge, ends in graph.edges {
+    invariant steps.size == graph.edges.size
+    invariant every other, step in steps {
+      step.is_cut == before.steps[other].is_cut
+        and step.increment
+          == if other < edge {
+            before.shifted_increment(graph, shifts, other)
+          } else {
+            before.steps[other].increment
+          }
+    }
+
+    if @forks[ends.from] is none { continue }
+    proof shift_has_room(before, graph, shifts, edge)
+    steps[edge].increment = steps[edge].carrying(shifts[ends.to]) - shifts[ends.from]
   }
 
-  Numbering { graph, tables: Tables { ..tables, steps }, starts, start_values: values }
+  Tables {
+    forks: @forks,
+    steps,
+    ranks: @ranks,
+    shifts: proof_only(range_list(0, shifts.size).map(node => before.shift(node) + shifts[node])),
+  }
+}
+
+fn shifted_values(take values: List<Int?>, shifts: [Int]) -> List<Int?> {
+  proved require values.size == shifts.size
+  proved require every node, value in values {
+    if value is some(sum) { 0 <= sum + shifts[node] <= Int.max_value() }
+  }
+
+  claim result.size == shifts.size
+  claim every node, value in old values {
+    if value is some(sum) { result[node] == sum + shifts[node] } else { result[node] is none }
+  }
+
+  claim never panics
+
+  List.filled_by(values.size, node => values[node].map(value => value + shifts[node]))
 }

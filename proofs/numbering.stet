@@ -17,12 +17,29 @@ spec fn Tables.ranks_are_below(self, limit: Int) -> Bool {
   }
 }
 
-// The share begins at its edge's increment, and has a number for each route that takes that edge.
+spec fn Tables.shift(self, node: Int) -> Int { @shifts.get(node) else 0 }
+
+spec fn Tables.is_plain(self) -> Bool {
+  every shift in @shifts { shift == 0 }
+}
+
+// Whether the increments are as they were first made, and haven't been shifted to suit traffic.
+pub spec fn Numbering.is_plain(self) -> Bool { @tables.is_plain() }
+
+// The increment that this edge would have if no node were shifted.
+spec fn Tables.share_start(self, graph: FlowGraph, edge: Int) -> Int {
+  ends = graph.edges.get(edge) else return 0
+  step = @steps.get(edge) else return 0
+  step.increment + @shift(ends.from) - if step.is_cut { 0 } else { @shift(ends.to) }
+}
+
+// The share begins where its edge's increment says, and has a number for each route that takes that
+// edge.
 spec fn Tables.is_edge_share(self, graph: FlowGraph, share: Share) -> Bool {
   if not (0 <= share.owner < @steps.size and share.owner < graph.edges.size) { return false }
   step = @steps[share.owner]
   to = graph.edges[share.owner].to
-  share.first == step.increment
+  share.first == @share_start(graph, share.owner)
     and if step.is_cut {
       share.size == 1
     } else {
@@ -53,11 +70,19 @@ spec fn Tables.is_sound_at(self, graph: FlowGraph, node: Int) -> Bool {
 spec fn Tables.fits(self, graph: FlowGraph) -> Bool {
   @forks.size == graph.node_count
     and @ranks.size == graph.node_count
+    and @shifts.size == graph.node_count
     and @steps.size == graph.edges.size
 }
 
 spec fn Tables.is_sound(self, graph: FlowGraph) -> Bool {
-  @fits(graph) and every node in 0..graph.node_count { @is_sound_at(graph, node) }
+  @fits(graph)
+    and (every node in 0..graph.node_count { @is_sound_at(graph, node) })
+    and every node, shift in @shifts { @allows_shift(graph, node, shift) }
+}
+
+// An exit is never shifted, and no node is shifted further than it has routes.
+spec fn Tables.allows_shift(self, graph: FlowGraph, node: Int, shift: Int) -> Bool {
+  0 <= shift <= if graph.is_exit.get(node) == true { 0 } else { @count_from(node) }
 }
 
 // Just the search's first `count` nodes are numbered. Their edges are cut as `cuts` says, and the
@@ -99,7 +124,8 @@ spec fn Tables.has_starts(self, graph: FlowGraph, values: [Int?]) -> Bool {
   every node, value in values { (value is not none) == @is_start(graph, node) }
 }
 
-// Each start's share begins at its value, and has a number for each route that goes on from it.
+// Each start's share begins at its value, less its shift, and has a number for each route that goes
+// on from it.
 spec fn are_starts_sound(graph: FlowGraph, tables: Tables, starts: Shares, values: [Int?]) -> Bool {
   starts.reserved == 0
     and values.size == graph.node_count
@@ -107,7 +133,7 @@ spec fn are_starts_sound(graph: FlowGraph, tables: Tables, starts: Shares, value
       tables.is_numbered(share.owner)
         and share.size == tables.count_from(share.owner)
         and share.owner < values.size
-        and values[share.owner] == share.first
+        and values[share.owner] == share.first + tables.shift(share.owner)
     })
     and every node, value in values {
       if value is not none {
@@ -135,7 +161,14 @@ spec fn Numbering.goes_to(self, from: Int, edges: [Int], to: Int) -> Bool {
 
 // However a route goes on from this node, adding its increments to the sum gives a route's number.
 internal spec fn Numbering.has_room(self, sum: Int, node: Int) -> Bool {
-  @tables.is_numbered(node) and 0 <= sum <= @route_count() - @tables.count_from(node)
+  @tables.is_numbered(node)
+    and 0 <= sum - @tables.shift(node) <= @route_count() - @tables.count_from(node)
+}
+
+// Adding an edge's increment leaves the sum between 0 and the count, even on the way to a dead end.
+pub proof fn sum_stays_in_range(numbering: Numbering, sum: Int, node: Int, edge: Int) {
+  require numbering.has_room(sum, node) and numbering.graph.leaves(edge, node)
+  claim 0 <= sum + numbering.increment(edge) <= numbering.route_count()
 }
 
 // The route has a proper start, and has come as far as `node` without a cut edge.
@@ -167,10 +200,15 @@ proof fn joins(numbering: Numbering, start: Int, edges: [Int], node: Int, rest: 
   }
 }
 
-// The increments along a way on from a node add up to one of that node's numbers.
+// The number that a way on from a node has, among that node's own.
+spec fn Numbering.number_from(self, node: Int, edges: [Int]) -> Int {
+  @tables.shift(node) + @sum_of(edges)
+}
+
+// The increments along a way on from a node add up to one of that node's numbers, less its shift.
 proof fn sum_is_in_range(numbering: Numbering, node: Int, edges: [Int]) {
   require numbering.tables.is_numbered(node) and numbering.is_way_on(node, edges)
-  claim 0 <= numbering.sum_of(edges) < numbering.tables.count_from(node)
+  claim 0 <= numbering.number_from(node, edges) < numbering.tables.count_from(node)
 
   if edges.first() is some(edge) and not numbering.is_cut(edge) {
     sum_is_in_range(numbering, numbering.graph.edges[edge].to, edges[1..])
@@ -181,7 +219,7 @@ proof fn sum_is_in_range(numbering: Numbering, node: Int, edges: [Int]) {
 proof fn sum_is_in_share(numbering: Numbering, node: Int, edges: [Int]) {
   require numbering.tables.is_numbered(node) and numbering.is_way_on(node, edges) and edges.size > 0
   claim numbering.tables.forks[node] is some(fork) and any share in fork.items {
-    share.owner == edges[0] and share.has(numbering.sum_of(edges))
+    share.owner == edges[0] and share.has(numbering.number_from(node, edges))
   }
 
   if not numbering.is_cut(edges[0]) {

@@ -2,25 +2,94 @@
 
 part of numbering
 
-// These are what the code makes of the graph and of their own cuts, however those were chosen.
-spec fn come_from_cuts(graph: FlowGraph, tables: Tables, starts: Shares, values: [Int?]) -> Bool {
+// These shares are what the code makes of the graph and of the tables' own cuts, however those were
+// chosen, and however the nodes have been shifted since.
+spec fn come_from_cuts(graph: FlowGraph, tables: Tables, starts: Shares) -> Bool {
   opaque
 
   search = Search(graph)
   are_valid(graph, search, tables.cuts())
     and Tables.of(graph, search, tables.cuts()) is some(made)
-    and identical(made, tables)
-    and tables.is_sound(graph)
-    and tables.covers(graph)
-    and number_starts(graph, tables) is some((made_starts, made_values))
+    and identical(made.forks, tables.forks)
+    and identical(made.ranks, tables.ranks)
+    and made.is_sound(graph)
+    and made.covers(graph)
+    and number_starts(graph, made) is some((made_starts, _))
     and identical(made_starts, starts)
-    and made_values == values
     and starts.total == route_total(graph, search, tables.cuts())
 }
 
-pub proof fn cuts_decide_numbers(a: Numbering, b: Numbering) {
+spec fn Numbering.has_shares_of(self, other: Numbering) -> Bool {
+  identical(@graph, other.graph)
+    and @cuts() == other.cuts()
+    and identical(@tables.forks, other.tables.forks)
+    and identical(@tables.ranks, other.tables.ranks)
+    and identical(@starts, other.starts)
+}
+
+proof fn cuts_decide_shares(a: Numbering, b: Numbering) {
   require identical(a.graph, b.graph) and a.cuts() == b.cuts()
+  claim a.has_shares_of(b)
+}
+
+// Where the shares are the same, increments and start values only differ by the shifts.
+proof fn steps_agree(a: Numbering, b: Numbering, edge: Int) {
+  require a.has_shares_of(b) and 0 <= edge < a.graph.edges.size
+  claim a.is_cut(edge) == b.is_cut(edge)
+  claim if a.tables.is_numbered(a.graph.edges[edge].from) {
+    a.tables.share_start(a.graph, edge) == b.tables.share_start(b.graph, edge)
+  } else {
+    a.increment(edge) == b.increment(edge)
+  }
+}
+
+proof fn starts_agree(a: Numbering, b: Numbering, node: Int) {
+  require a.has_shares_of(b)
+  claim if a.start_value(node) is some(value) {
+    b.start_value(node) == value - a.tables.shift(node) + b.tables.shift(node)
+  } else {
+    b.start_value(node) is none
+  }
+}
+
+proof fn ways_agree(a: Numbering, b: Numbering, node: Int, edges: [Int]) {
+  require a.has_shares_of(b) and a.tables.is_numbered(node) and a.is_way_on(node, edges)
+  claim b.is_way_on(node, edges) and a.number_from(node, edges) == b.number_from(node, edges)
+
+  if edges.first() is some(edge) {
+    steps_agree(a, b, edge)
+    if not a.is_cut(edge) { ways_agree(a, b, a.graph.edges[edge].to, edges[1..]) }
+  }
+}
+
+pub proof fn cuts_decide_numbers(a: Numbering, b: Numbering, number: Int) {
+  require identical(a.graph, b.graph) and a.cuts() == b.cuts()
+  claim a.route_count() == b.route_count() and a.decode(number) == b.decode(number)
+
+  cuts_decide_shares(a, b)
+  if a.decode(number) is some(route) and b.decode(number) is some(other) {
+    starts_agree(a, b, route.start)
+    ways_agree(a, b, route.start, route.edges)
+    numbers_differ(b, route, other)
+  }
+}
+
+pub proof fn cuts_decide_plain_increments(a: Numbering, b: Numbering) {
+  require identical(a.graph, b.graph) and a.cuts() == b.cuts() and a.is_plain() and b.is_plain()
   claim identical(a, b)
+
+  cuts_decide_shares(a, b)
+  prove every edge, step in a.tables.steps { step == b.tables.steps[edge] } by {
+    steps_agree(a, b, edge)
+  }
+
+  prove every node, value in a.start_values { value == b.start_values[node] } by {
+    starts_agree(a, b, node)
+  }
+
+  prove a.tables.steps == b.tables.steps
+  prove a.start_values == b.start_values
+  prove identical(a.tables.shifts, b.tables.shifts)
 }
 
 // Naming a numbering's cut edges cuts just those.

@@ -1,0 +1,78 @@
+// Why shifting nodes keeps the tables sound, and can't overflow.
+
+part of numbering
+
+// The search found just the numbered nodes, and an uncut edge's target comes before its source.
+spec fn Tables.is_in_order(self, graph: FlowGraph, search: Search) -> Bool {
+  (every node in 0..graph.node_count { @is_numbered(node) == (search.rank(node) >= 0) })
+    and are_valid(graph, search, @cuts())
+}
+
+proof fn order_agrees(numbering: Numbering) {
+  claim numbering.tables.is_in_order(numbering.graph, Search(numbering.graph))
+}
+
+// The nodes may have these shifts on top of those that they already have.
+spec fn Tables.can_shift(self, graph: FlowGraph, shifts: [Int]) -> Bool {
+  shifts.size == graph.node_count
+    and every node, shift in shifts { @allows_shift(graph, node, @shift(node) + shift) }
+}
+
+spec fn Tables.shifted_increment(self, graph: FlowGraph, shifts: [Int], edge: Int) -> Int {
+  ends = graph.edges.get(edge) else return 0
+  step = @steps.get(edge) else return 0
+  if not @is_numbered(ends.from) { return step.increment }
+  step.increment
+    + (if step.is_cut { 0 } else { shifts.get(ends.to) else 0 })
+    - (shifts.get(ends.from) else 0)
+}
+
+// These shifts leave nothing on the busiest edges out of the search's first `count` nodes.
+spec fn Tables.frees_busiest(
+  self,
+  graph: FlowGraph,
+  search: Search,
+  traffic: [Int],
+  shifts: [Int],
+  count: Int,
+) -> Bool {
+  every edge, ends in graph.edges {
+    if 0 <= search.rank(ends.from) < count
+        and not graph.is_exit[ends.from]
+        and is_busiest(graph, traffic, edge) {
+      @shifted_increment(graph, shifts, edge) == 0
+    }
+  }
+}
+
+// An edge that carries its target's shift still has an increment within its own share.
+proof fn shift_has_room(tables: Tables, graph: FlowGraph, shifts: [Int], edge: Int) {
+  require tables.is_sound(graph) and tables.can_shift(graph, shifts)
+  require 0 <= edge < graph.edges.size and tables.is_numbered(graph.edges[edge].from)
+
+  spec from = graph.edges[edge].from
+
+  claim 0
+    <= tables.shift(from) + shifts[from] + tables.shifted_increment(graph, shifts, edge)
+    <= tables.count_from(from)
+}
+
+spec fn Tables.is_shifted_from(self, graph: FlowGraph, before: Tables, shifts: [Int]) -> Bool {
+  @fits(graph)
+    and before.fits(graph)
+    and identical(@forks, before.forks)
+    and identical(@ranks, before.ranks)
+    and shifts.size == graph.node_count
+    and (every node, shift in shifts { @shift(node) == before.shift(node) + shift })
+    and every edge, step in @steps {
+      step.is_cut == before.steps[edge].is_cut
+        and step.increment == before.shifted_increment(graph, shifts, edge)
+    }
+}
+
+proof fn shifting_keeps_shares(graph: FlowGraph, before: Tables, after: Tables, starts: Shares) {
+  require come_from_cuts(graph, before, starts)
+  require identical(after.forks, before.forks) and identical(after.ranks, before.ranks)
+  require after.cuts() == before.cuts()
+  claim come_from_cuts(graph, after, starts)
+}
