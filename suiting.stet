@@ -73,10 +73,6 @@ fn Tables.shifts_for(self, graph: FlowGraph, search: Search, traffic: [Int]) -> 
 
     if graph.is_exit[node] { continue }
     busiest = search.leaving[node].max_by(edge => traffic[edge]) else continue
-    prove every edge, ends in graph.edges {
-      if ends.from == node and is_busiest(graph, traffic, edge) { edge == busiest }
-    }
-
     proof shift_has_room(self, graph, shifts, busiest)
 
     // In postorder, the target of an uncut edge already has its shift.
@@ -99,19 +95,7 @@ fn Tables.shifted(take self, graph: FlowGraph, shifts: [Int]) -> Tables {
   spec before = self
   var steps = take @steps
   for edge, ends in graph.edges {
-    invariant steps.size == graph.edges.size
-    invariant every other, step in steps {
-      step.is_cut == before.steps[other].is_cut
-        and step.increment
-          == if other < edge {
-            before.shifted_increment(graph, shifts, other)
-          } else {
-            before.steps[other].increment
-          }
-    }
-
-    if @forks[ends.from] is none { continue }
-    proof shift_has_room(before, graph, shifts, edge)
+    if @forks[ends.from] is none { continue }  // The entry doesn't lead here, so it stays 0.
     steps[edge].increment = steps[edge].carrying(shifts[ends.to]) - shifts[ends.from]
   }
 

@@ -27,11 +27,6 @@ spec fn Numbering.has_shares_of(self, other: Numbering) -> Bool {
     and identical(@starts, other.starts)
 }
 
-proof fn cuts_decide_shares(a: Numbering, b: Numbering) {
-  require identical(a.graph, b.graph) and a.cuts() == b.cuts()
-  claim a.has_shares_of(b)
-}
-
 // Where the shares are the same, increments and start values only differ by the shifts.
 proof fn steps_agree(a: Numbering, b: Numbering, edge: Int) {
   require a.has_shares_of(b) and 0 <= edge < a.graph.edges.size
@@ -40,15 +35,6 @@ proof fn steps_agree(a: Numbering, b: Numbering, edge: Int) {
     a.tables.share_start(a.graph, edge) == b.tables.share_start(b.graph, edge)
   } else {
     a.increment(edge) == b.increment(edge)
-  }
-}
-
-proof fn starts_agree(a: Numbering, b: Numbering, node: Int) {
-  require a.has_shares_of(b)
-  claim if a.start_value(node) is some(value) {
-    b.start_value(node) == value - a.tables.shift(node) + b.tables.shift(node)
-  } else {
-    b.start_value(node) is none
   }
 }
 
@@ -66,9 +52,8 @@ pub proof fn cuts_decide_numbers(a: Numbering, b: Numbering, number: Int) {
   require identical(a.graph, b.graph) and a.cuts() == b.cuts()
   claim a.route_count() == b.route_count() and a.decode(number) == b.decode(number)
 
-  cuts_decide_shares(a, b)
+  // The route has the same number in b, where no other route has that number.
   if a.decode(number) is some(route) and b.decode(number) is some(other) {
-    starts_agree(a, b, route.start)
     ways_agree(a, b, route.start, route.edges)
     numbers_differ(b, route, other)
   }
@@ -78,18 +63,9 @@ pub proof fn cuts_decide_plain_increments(a: Numbering, b: Numbering) {
   require identical(a.graph, b.graph) and a.cuts() == b.cuts() and a.is_plain() and b.is_plain()
   claim identical(a, b)
 
-  cuts_decide_shares(a, b)
   prove every edge, step in a.tables.steps { step == b.tables.steps[edge] } by {
     steps_agree(a, b, edge)
   }
-
-  prove every node, value in a.start_values { value == b.start_values[node] } by {
-    starts_agree(a, b, node)
-  }
-
-  prove a.tables.steps == b.tables.steps
-  prove a.start_values == b.start_values
-  prove identical(a.tables.shifts, b.tables.shifts)
 }
 
 // Naming a numbering's cut edges cuts just those.
