@@ -48,10 +48,12 @@ of routes.
 | `Numbering(graph, max_routes)` | Fails with `TooManyRoutes` above the limit, which is 2^63 - 1 if you leave it out. |
 | `Numbering.with_cuts(graph, cuts, max_routes)` | The same, but also cuts the edges that you name, if the entry leads to them. Fails with `NoSuchEdge` for one that doesn't exist. |
 | `Numbering.fitted(graph, max_routes, cuts, traffic)` | Like `with_cuts`, but adds cuts until the graph fits. All but the graph may be left out. Fails with `TrafficError` where `Placement` would. |
+| `suited_to(traffic)` | The same numbering, with increments that add nothing on the busiest edges. Fails with `TrafficError` where `Placement` would. |
 | `cut_edges()` | Every cut edge, in rising order. Pass them to `with_cuts` to get the same numbers again. |
 | `route_count()` | The routes' numbers are `0..route_count()`. |
-| `follow(edit sum, edge)` | Tracks a live run, from a sum of 0. Returns a route's number at each cut edge. At the exit, the sum is the last route's. |
-| `increment(edge)`, `is_cut(edge)`, `start_value(node)` | For instrumenting code yourself: add each edge's increment, and after a cut edge, record the sum and set it to the target's start value. |
+| `initial_sum()` | What a run's sum begins at, which is the entry's start value. It's 0 unless you used `suited_to`. |
+| `follow(edit sum, edge)` | Tracks a live run, from the initial sum. Returns a route's number at each cut edge. At the exit, the sum is the last route's. |
+| `increment(edge)`, `is_cut(edge)`, `start_value(node)` | For instrumenting code yourself: from the initial sum, add each edge's increment, and after a cut edge, record the sum and set it to the target's start value. |
 | `encode(route)`, `encode_run(edges)` | A route's number, or those of a completed run. They fail with `RouteError` for anything else. |
 | `decode(number)` | The route's start and edges, or none if no route has that number. |
 
@@ -101,6 +103,45 @@ one. The scale is the largest that 16 steps of bisection find to fit.
 The cuts aren't always the best possible. Choosing them takes 16 passes over the graph, or 32 with
 traffic.
 
+## Adding nothing on busy edges
+An edge whose increment is 0 needs no addition. Call `suited_to` on any numbering, whether it's
+plain, has named cuts or was fitted, and the busiest edge out of each node gets that increment.
+Run this example with `stet run demo/suiting.stet`.
+
+```stet
+import local/pathprofile { FlowGraph, Numbering }
+
+fn main() {
+  // Runs usually go round the loop, by edges 1, 3 and 4.
+  edges = [(0, 1), (1, 2), (2, 3), (2, 3), (3, 1), (1, 4)]
+  graph = FlowGraph(5, edges, entry: 0, exits: [4])
+  numbering = Numbering(graph).suited_to(traffic: [1, 100, 10, 90, 100, 1])
+  Console.print("increments {List.filled_by(6, edge => numbering.increment(edge))}")
+
+  var sum = numbering.initial_sum()
+  Console.print("the sum begins at {sum}")
+  for edge in [0, 1, 3, 4, 1, 2, 4, 5] {
+    if numbering.follow(edit sum, edge) is some(number) { Console.print("route {number}") }
+  }
+
+  Console.print("route {sum}")
+}
+```
+```
+increments [0, 0, -1, 0, 0, 1]
+the sum begins at 1
+route 1
+route 3
+route 5
+```
+- **Begin each run's sum at `initial_sum()`.** Beginning at 0 may silently give a wrong number.
+- Among edges that tie, the earliest gets the 0. An exit's edges aren't promised one, since a run
+  may stop there. The other increments may be negative.
+- Every route keeps its number, so a profile still decodes with just the graph and `cut_edges()`.
+  You only need the traffic to get the same increments and start values again.
+- Giving traffic to `fitted` only guides its cuts. To have both, write
+  `Numbering.fitted(graph, limit, traffic: traffic).suited_to(traffic)`.
+
 ## Counting edges
 | Call | What it does |
 |-|-|
@@ -118,22 +159,25 @@ edge uses. Calls that take one edge's number panic if there's no such edge.
 `FlowGraph` accepts just the valid graphs of up to 2^30 nodes and edges, and keeps them as given.
 For every such graph:
 
-**Numbering, whichever edges are cut**
+**Numbering, whichever edges are cut, and whatever traffic it suits**
 - No two routes have the same number, and the numbers are exactly 0 to one less than the count.
   A route's number is its start value plus its edges' increments.
 - Decoding a route's number gives back the same start and edges. `encode` accepts just the routes,
   and `decode` just their numbers.
 - Routes start at the entry and at cut edges' targets, and nowhere else. An edge that the entry
   doesn't lead to has the increment 0, and isn't cut.
-- Along any run from the entry, complete or not, `follow` never panics and its sum never overflows.
-  It returns a number at just the cut edges. Each decodes to the edges since the last one, and so
-  does the sum at an exit.
+- Along any run from the entry, complete or not, `follow` never panics and its sum never overflows,
+  if that began at `initial_sum()`. It returns a number at just the cut edges. Each decodes to the
+  edges since the last one, and so does the sum at an exit.
+- `follow` does what instrumented code would: it adds the edge's increment, and after a cut edge,
+  returns the sum and sets it to the target's start value.
 - `encode_run` accepts just the completed runs. It gives the numbers of routes that join up to make
   that run. One ends at each cut edge, and the last stops at the exit.
-
-- Two numberings of a graph that cut the same edges have the same count, increments and start
-  values. `cut_edges` lists just those edges, in rising order, and `with_cuts` turns that list back
-  into the same numbering, under any limit that it fits.
+- Two numberings of a graph that cut the same edges have the same count, and give each route the
+  same number. `cut_edges` lists just those edges, in rising order, and `with_cuts` turns that list
+  back into the same numbers, under any limit that it fits.
+- Without `suited_to`, the increments and start values are then the same too, and the initial sum
+  is 0.
 
 **Cuts and limits**
 - `Numbering` only cuts edges that are on loops. `with_cuts` cuts the same ones, and the named edges
@@ -146,6 +190,12 @@ For every such graph:
   would make, and no other if those fit. It isn't refused for its routes if they do, or if the limit
   is at least the edges plus the exits.
 
+**Increments that suit the traffic**
+- `suited_to` accepts just the traffic that `Placement` does. It changes neither the cut edges, nor
+  the count, nor any route's number.
+- At each node that the entry leads to, and that isn't an exit, the edge out with the most traffic
+  then has the increment 0. Among edges that tie, it's the earliest.
+
 **Counters**
 - `Placement` accepts any traffic that has a number for each edge, with none negative. Its
   `counters` are in order, and `counter_on` agrees with them.
@@ -157,10 +207,11 @@ For every such graph:
 - Whatever the readings, it never returns a negative count, or one that differs from its reading.
 
 **Every call returns**
-- `FlowGraph`, `Numbering`, `with_cuts`, `fitted`, `Placement`, `encode`, `encode_run`, `decode` and
-  `reconstruct` return or fail with their error, for any input. They never panic or loop forever.
-- `increment`, `is_cut` and `counter_on` never panic for an edge that exists, and `start_value`
-  and `cut_edges` never do at all.
+- `FlowGraph`, `Numbering`, `with_cuts`, `fitted`, `suited_to`, `Placement`, `encode`, `encode_run`,
+  `decode` and `reconstruct` return or fail with their error, for any input. They never panic or
+  loop forever.
+- `increment`, `is_cut` and `counter_on` never panic for an edge that exists, and `start_value`,
+  `initial_sum` and `cut_edges` never do at all.
 
 ### Where the proofs stop
 - They assume that memory doesn't run out, and the claims of Stet's std and `graph` packages.
@@ -173,8 +224,8 @@ For every such graph:
   change the count, and so whether the graph is refused.
 - Readings that no completed runs could give aren't always refused.
 - "No cycle" is defined as edges that can be listed so that each adds a new leaf.
-- They say nothing of `follow` on edges that don't join up, or on a sum that it didn't produce.
-  It may then give a wrong number or panic.
+- They say nothing of `follow` on edges that don't join up, or on a sum that neither it nor
+  `initial_sum` produced. It may then give a wrong number or panic.
 
 The laws about several calls are in proved.stet. `stet prove --list-claims` lists the claims.
 
@@ -188,11 +239,12 @@ rather than let a misused sum wrap around.
 - That fitting adds few cuts, that they carry little traffic, and that it doesn't fall back on
   cutting every edge. It's tried on rows of branches, drawn functions and random graphs.
 - Which of its numbers each route gets, on a few examples.
+- That a second `suited_to` leaves no trace of the first.
 - That the limit is 2^63 - 1 if you leave it out.
 - Which error a bad graph, route, traffic or reading gets, which edge `NoSuchEdge` names, and what
   each message says.
-- That graphs of a million nodes work, and that a million edges are fitted within 10 seconds
-  (test/large.stet).
+- That graphs of a million nodes work, and that a million edges are fitted and suited to their
+  traffic within 10 seconds (test/large.stet).
 
 The proved rules are also tested against models that list every route, try every set of edges, and
 count every step of a run. Those run on every graph of three nodes without parallel edges, and on
