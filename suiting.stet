@@ -107,14 +107,14 @@ fn Tables.shifted(take self, graph: FlowGraph, shifts: [Int]) -> Tables {
   }
 }
 
-fn shifted_values(take values: List<Int?>, shifts: [Int]) -> List<Int?> {
+fn shifted_values(values: [Int?], shifts: [Int]) -> List<Int?> {
   proved require values.size == shifts.size
   proved require every node, value in values {
     if value is some(sum) { 0 <= sum + shifts[node] <= Int.max_value() }
   }
 
   claim result.size == shifts.size
-  claim every node, value in old values {
+  claim every node, value in values {
     if value is some(sum) { result[node] == sum + shifts[node] } else { result[node] is none }
   }
 
