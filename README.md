@@ -176,19 +176,20 @@ For every such graph:
 - Two numberings of a graph that cut the same edges have the same count, and give each route the
   same number. `cut_edges` lists just those edges, in rising order, and `with_cuts` turns that list
   back into the same numbers, under any limit that it fits.
-- Without `suited_to`, the increments and start values are then the same too, and the initial sum
-  is 0.
+- If neither of the two used `suited_to`, they have the same increments and start values too.
+- The initial sum is 0 unless you used `suited_to`.
 
 **Cuts and limits**
 - `Numbering` only cuts edges that are on loops. `with_cuts` cuts the same ones, and the named edges
   that the entry leads to, and no others.
 - `with_cuts` and `fitted` fail with `NoSuchEdge` just when a named edge doesn't exist. If they all
   do, `fitted` fails with `TrafficError` just when `Placement` would.
-- Otherwise `Numbering` and `with_cuts` refuse a graph if it has more than `max_routes` routes with
-  their cuts, and never if it doesn't.
-- A fitted numbering never has more than `max_routes` routes. It has every cut that `with_cuts`
-  would make, and no other if those fit. It isn't refused for its routes if they do, or if the limit
-  is at least the edges plus the exits.
+- Apart from `NoSuchEdge`, `Numbering` and `with_cuts` refuse a graph just when it has more than
+  `max_routes` routes with their cuts.
+- A fitted numbering never has more than `max_routes` routes, and has every cut that `with_cuts`
+  would make.
+- If `with_cuts` would accept the graph, `fitted` adds no cut, and doesn't refuse it for its routes.
+- `fitted` never refuses a graph for its routes if the limit is at least the edges plus the exits.
 
 **Increments that suit the traffic**
 - `suited_to` accepts just the traffic that `Placement` does. It changes neither the cut edges, nor
@@ -216,16 +217,18 @@ For every such graph:
 ### Where the proofs stop
 - They assume that memory doesn't run out, and the claims of Stet's std and `graph` packages.
 - Routes, and so their count, are defined by the edges that are cut. Which of a loop's edges gets
-  cut is only tested. The count that decides a refusal is worked out in totals.stet, with no
-  overflow, and it's proved to be the number of routes for every graph that's accepted.
-- Which edges fitting adds isn't proved. Its choice is checked against the limit on every call, and
-  if that failed, it would cut every edge, which is proved to be enough for the promise above.
+  cut is only tested.
+- The rules on refusals count routes by a formula that can't overflow (totals.stet). It's proved to
+  give the number of routes for every graph that's accepted.
+- When fitting has to add cuts, nothing is proved about how many, or how much traffic they carry.
+  Its choice is checked against the limit on every call. If that check failed, it would cut every
+  edge, which is proved to fit a limit of the edges plus the exits.
 - If a loop has two ways in, listing the edges in another order may cut it elsewhere. That can
   change the count, and so whether the graph is refused.
 - Readings that no completed runs could give aren't always refused.
 - "No cycle" is defined as edges that can be listed so that each adds a new leaf.
-- They say nothing of `follow` on edges that don't join up, or on a sum that neither it nor
-  `initial_sum` produced. It may then give a wrong number or panic.
+- `follow` may give a wrong number or panic if the edges don't join up, or if the sum didn't begin
+  at `initial_sum()` or was changed by other code.
 
 The laws about several calls are in proved.stet. `stet prove --list-claims` lists the claims.
 
@@ -237,7 +240,9 @@ rather than let a misused sum wrap around.
 - That the edges cut for loops are the back edges of a depth-first search that tries edges in order.
   They're compared with a recursive search, and the search's order with the `graph` package's.
 - That fitting adds few cuts, that they carry little traffic, and that it doesn't fall back on
-  cutting every edge. It's tried on rows of branches, drawn functions and random graphs.
+  cutting every edge. It's tried on rows of branches, drawn functions and random graphs. Other
+  shapes can get many more cuts than they need. In a workflow of 1,000 stages that can each be
+  skipped, fitting splits a run into 308 routes, where named cuts can give 12 (REVIEWS.md).
 - Which of its numbers each route gets, on a few examples.
 - That a second `suited_to` leaves no trace of the first.
 - That the limit is 2^63 - 1 if you leave it out.
