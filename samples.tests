@@ -19,6 +19,20 @@ pub fn choices(length: Int) -> List<(Int, Int)> {
 // Edges 2i and 2i + 1 both lead from node i to the next, and the last node is the exit.
 pub fn row(length: Int) -> FlowGraph { FlowGraph(length + 1, choices(length), 0, [length]) }
 
+// The edges (i, i + 1) between nodes 0 to `length`, then the edges (i, i + 2), and so on up to
+// (i, i + `longest`).
+pub fn skip_edges(length: Int, longest: Int) -> List<(Int, Int)> {
+  var edges = List<(Int, Int)>()
+  for stride in 1..=longest {
+    for node in 0..=length - stride { edges.push((node, node + stride)) }
+  }
+
+  edges
+}
+
+// A workflow whose stages can be skipped, though not two in a row.
+pub fn skips(length: Int) -> FlowGraph { FlowGraph(length + 1, skip_edges(length, 2), 0, [length]) }
+
 // The positions of the bits that are set among the lowest `count`.
 pub fn set_bits(mask: Int, count: Int) -> List<Int> {
   List.filled_by(count, bit => bit).filter(bit => (mask >> bit) & 1 == 1)
