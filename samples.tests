@@ -19,6 +19,11 @@ pub fn choices(length: Int) -> List<(Int, Int)> {
 // Edges 2i and 2i + 1 both lead from node i to the next, and the last node is the exit.
 pub fn row(length: Int) -> FlowGraph { FlowGraph(length + 1, choices(length), 0, [length]) }
 
+// One amount of traffic on each even edge of a row, and another on each odd one.
+pub fn row_traffic(length: Int, even: Int, odd: Int) -> List<Int> {
+  List.filled_by(2 * length, edge => if edge % 2 == 0 { even } else { odd })
+}
+
 // The edges (i, i + 1) between nodes 0 to `length`, then the edges (i, i + 2), and so on up to
 // (i, i + `longest`).
 pub fn skip_edges(length: Int, longest: Int) -> List<(Int, Int)> {

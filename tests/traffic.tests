@@ -2,15 +2,11 @@
 
 import pathprofile { FlowGraph, NoSuchEdge, Numbering, TrafficError }
 import random
-import ../samples { random_graph, random_traffic, row, while_loop }
+import ../samples { random_graph, random_traffic, row, row_traffic, while_loop }
 import ./model { check_same_numbers }
 
 fn cut_traffic(numbering: Numbering, traffic: [Int]) -> i128 {
   numbering.cut_edges().sum(edge => i128(traffic[edge]))
-}
-
-fn row_traffic(length: Int, even: Int, odd: Int) -> List<Int> {
-  List.filled_by(2 * length, edge => if edge % 2 == 0 { even } else { odd })
 }
 
 test "bad traffic is refused, whether or not a cut is needed" {
@@ -42,7 +38,7 @@ test "the busy route stays whole, on any scale of traffic" {
 test "close choices are cut on both sides, and lopsided ones on the quiet side" {
   // The first half needs about 10 cuts of 100, and the second about 100 cuts of 1.
   traffic = row_traffic(100, 70, 30) + row_traffic(100, 99, 1)
-  expect cut_traffic(Numbering.fitted(row(200), 65_536, traffic: traffic), traffic) <= 1300
+  expect cut_traffic(Numbering.fitted(row(200), 65_536, traffic: traffic), traffic) <= 1000
 }
 
 test "the cuts never carry more traffic than if none was given" (seed: u32) {
