@@ -21,6 +21,10 @@ None.
    leads to, and that isn't an exit, has the increment 0. Among edges that tie, it's the earliest.
 10. A bad guess at the traffic only costs time. A run's sums never wrap around, and they decode to
     the edges it took.
+11. Adding or removing edges that the entry doesn't lead to never changes which of the other edges
+    fitting cuts, or whether it refuses the graph for its routes.
+12. A profile that I saved with its graph and list of cut edges decodes just as it did before,
+    whichever cuts fitting would choose now.
 
 ## Other rules
 ### Graphs
@@ -53,7 +57,8 @@ None.
 - Added cuts should carry little of the expected traffic, but needn't be the best possible. They're
   the same as with no traffic, unless others are found that carry less.
 - Fitting refuses the traffic that placing counters would, even if no cut is needed. An empty list
-  is traffic of the wrong size, unless the graph has no edges.
+  is traffic of the wrong size, unless the graph has no edges. An edge that the entry doesn't lead
+  to needs an amount too, which can't be negative.
 - A named edge that doesn't exist is reported first, then bad traffic, and then too many routes.
 
 ### Increments that suit the traffic

@@ -100,6 +100,8 @@ one. The scale is the largest that 16 steps of bisection find to fit.
   8 times the traffic of the quietest edge into the same node weighs the same as that edge, so that
   they're cut together. These cuts are used if they carry less traffic than those for no traffic.
 
+Edges that the entry doesn't lead to are left out of all this, and make no difference.
+
 The cuts aren't always the best possible. Choosing them takes 16 passes over the graph, or 32 with
 traffic.
 
@@ -243,6 +245,7 @@ rather than let a misused sum wrap around.
   cutting every edge. It's tried on rows of branches, drawn functions and random graphs. Other
   shapes can get many more cuts than they need. In a workflow of 1,000 stages that can each be
   skipped, fitting splits a run into 308 routes, where named cuts can give 12 (REVIEWS.md).
+- That edges which the entry doesn't lead to change neither the added cuts nor a refusal.
 - Which of its numbers each route gets, on a few examples.
 - That a second `suited_to` leaves no trace of the first.
 - That the limit is 2^63 - 1 if you leave it out.

@@ -3,6 +3,8 @@
 // Each edge has an allowance, which is its weight times a scale. Working back from the exits, an
 // edge is cut if more routes go on from its target than that. A larger scale tends to give fewer
 // cuts and more routes, so this looks for the largest that fits.
+//
+// Edges that the entry doesn't lead to must have no say in any of this.
 
 import ./cuts { are_valid, keeps }
 import ./flow { FlowGraph }
@@ -35,9 +37,9 @@ pub fn add_cuts(
   claim if result is some(cuts) { are_valid(graph, search, cuts) and keeps(cuts, given) }
   claim never panics
 
-  even = cuts_by_weight(graph, search, given, even_weights(graph), max_routes)
+  even = cuts_by_weight(graph, search, given, even_weights(graph, search), max_routes)
   amounts = traffic else return even
-  weights = traffic_weights(graph, amounts)
+  weights = traffic_weights(graph, search, amounts)
   quiet = cuts_by_weight(graph, search, given, weights, max_routes) else return even
 
   // Many quiet cuts can carry more than a few busy ones.
@@ -86,23 +88,30 @@ fn cuts_by_weight(
 
 // The edges into a node share a weight of 1. So they're cut together, and sooner where many join,
 // as they do after a wide switch.
-fn even_weights(graph: FlowGraph) -> List<F64> {
+fn even_weights(graph: FlowGraph, search: Search) -> List<F64> {
+  proved require search.is_of(graph)
   claim result.size == graph.edges.size
 
   var arrivals = List.filled(graph.node_count, 0.0)
-  for edge in graph.edges { arrivals[edge.to] += 1.0 }
+  for edge in graph.edges {
+    if search.is_found[edge.from] { arrivals[edge.to] += 1.0 }
+  }
+
   graph.edges.map(edge => 1.0 / arrivals[edge.to])
 }
 
 // An edge weighs its traffic, but those that are about as quiet as the quietest into their node
 // weigh the same as it, and so are cut with it. Cutting one way into a node only stops the count
 // from growing, so that the node before needs a cut too. Cutting them all starts the count again.
-fn traffic_weights(graph: FlowGraph, traffic: [Int]) -> List<F64> {
-  proved require traffic.size == graph.edges.size
+fn traffic_weights(graph: FlowGraph, search: Search, traffic: [Int]) -> List<F64> {
+  proved require search.is_of(graph) and traffic.size == graph.edges.size
   claim result.size == graph.edges.size
 
   var quietest = List.filled(graph.node_count, Int.max_value())
-  for edge, ends in graph.edges { quietest[ends.to] = min(quietest[ends.to], traffic[edge]) }
+  for edge, ends in graph.edges {
+    if search.is_found[ends.from] { quietest[ends.to] = min(quietest[ends.to], traffic[edge]) }
+  }
+
   List.filled_by(traffic.size, edge => {
     own = F64(traffic[edge])
     least = F64(quietest[graph.edges[edge].to])
