@@ -1,7 +1,8 @@
 // Checks that fitting doesn't refuse a graph that some cuts would fit.
 
-import pathprofile { FlowGraph, Numbering }
-import ../samples { choices }
+import pathprofile { FlowGraph, Numbering, TooManyRoutes }
+import random
+import ../samples { choices, random_edges, random_graph, set_bits }
 
 // A decision tree with 512 exits, beside a row of 20 choices.
 fn tree_and_row() -> FlowGraph {
@@ -23,4 +24,64 @@ test "a tree beside a row is fitted by a few cuts in the row" {
 test "two ways and then three are fitted to five routes" {
   graph = FlowGraph(4, [(0, 1), (1, 2), (1, 2), (2, 3), (2, 3), (2, 3)], 0, [3])
   expect Numbering.fitted(graph, 5).route_count() == 5
+}
+
+// Most edges lead a short way forward, so that routes multiply. The rest make loops and dead ends.
+fn forward_graph(edit rng: random.Rng, nodes: Int, edge_count: Int) -> FlowGraph {
+  edges = List.filled_by(edge_count, edge => {
+    from = edge % (nodes - 1)
+    (
+      from,
+      if rng.below(6) == 0 {
+        rng.below(nodes)
+      } else {
+        min(from + 1 + rng.below(5) / 4, nodes - 1)
+      },
+    )
+  })
+
+  FlowGraph(nodes, edges, 0, [
+    nodes - 1 - rng.below(2),
+    if rng.below(2) == 0 { nodes - 1 } else { rng.below(nodes) },
+  ])
+}
+
+test "a small graph is refused just when no set of cuts would fit" (seed: u32) {
+  var rng = random.new(seed)
+  graph = forward_graph(edit rng, 3 + rng.below(4), 9)
+  named = random_edges(edit rng, graph).first_items(rng.below(2))
+  counts = List.filled_by(
+    1 << 9,
+    mask => Numbering.with_cuts(graph, named + set_bits(mask, 9)).route_count(),
+  )
+  fewest = counts.min() else panic("there's a set of cuts")
+  for limit in fewest..fewest + 10 {
+    expect Numbering.fitted(graph, limit, named).route_count() <= limit
+  }
+
+  expect Numbering.fitted(graph, fewest - 1, named) fails TooManyRoutes { .. }
+}
+
+test "a larger graph isn't refused at a limit that some cuts are known to fit" (seed: u32) {
+  var rng = random.new(seed)
+  graph = if rng.below(2) == 0 {
+    random_graph(edit rng, 30, 60)
+  } else {
+    forward_graph(edit rng, 30, 29 + rng.below(40))
+  }
+
+  // This tries one change of cut after another, and keeps those that add no routes.
+  var cuts = List<Int>(), fewest = Numbering(graph).route_count()
+  for edge in random_edges(edit rng, graph) + random_edges(edit rng, graph) {
+    other = if cuts.has(edge) { cuts.filter(cut => cut != edge) } else { cuts + [edge] }
+    count = Numbering.with_cuts(graph, other).route_count()
+    if count <= fewest {
+      cuts = other
+      fewest = count
+    }
+  }
+
+  traffic = graph.edges.map(_ => rng.below(100))
+  expect Numbering.fitted(graph, fewest).route_count() <= fewest
+  expect Numbering.fitted(graph, fewest, traffic: traffic).route_count() <= fewest
 }
