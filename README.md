@@ -59,7 +59,9 @@ of routes.
 
 ## Fitting a large graph
 Fitting always succeeds if the limit is at least the number of edges plus the number of exits. Below
-that, it may fail with `TooManyRoutes`. Run this example with `stet run demo/fitting.stet`.
+that, it may fail with `TooManyRoutes`. Such a refusal doesn't mean that no cuts would fit: fitting
+isn't promised to find them, and it always keeps the cuts that you named. So you can still try your
+own with `with_cuts`. Run this example with `stet run demo/fitting.stet`.
 
 ```stet
 import local/pathprofile { FlowGraph, Numbering }
@@ -95,14 +97,16 @@ a profile, along with the graph, whose edges have to stay in the same order.
 **The rule.** A graph that already fits gets no more cuts. Otherwise, working back from the exits,
 *an edge is cut if more routes go on from its target than its weight times a scale*, and more than
 one. The scale is the largest that 16 steps of bisection find to fit.
-- With no traffic, the edges into a node share a weight of 1 equally.
+- With no traffic, only edges into a *join* are cut, which is a node that several edges lead into.
+  They share a weight of 1 equally.
 - With traffic, an edge's weight is its traffic, and 0 counts as a tiny amount. But one with at most
   8 times the traffic of the quietest edge into the same node weighs the same as that edge, so that
-  they're cut together. These cuts are used if they carry less traffic than those for no traffic.
+  they're cut together. If no scale fits, it's tried again with only the edges into joins. These
+  cuts are used if they carry less traffic than those for no traffic.
 
 Edges that the entry doesn't lead to are left out of all this, and make no difference.
 
-The cuts aren't always the best possible. Choosing them takes 16 passes over the graph, or 32 with
+The cuts aren't always the best possible. Choosing them takes 16 passes over the graph, or up to 48 with
 traffic.
 
 ## Adding nothing on busy edges
@@ -245,6 +249,8 @@ rather than let a misused sum wrap around.
   cutting every edge. It's tried on rows of branches, drawn functions and random graphs. Other
   shapes can get many more cuts than they need. In a workflow of 1,000 stages that can each be
   skipped, fitting splits a run into 308 routes, where named cuts can give 12 (REVIEWS.md).
+- That fitting accepts a limit below the edges plus the exits if some more cuts would fit it. It's
+  compared with every set of cuts on graphs of nine edges, and with a random search on larger ones.
 - That edges which the entry doesn't lead to change neither the added cuts nor a refusal.
 - Which of its numbers each route gets, on a few examples.
 - That a second `suited_to` leaves no trace of the first.

@@ -4,6 +4,11 @@
 // edge is cut if more routes go on from its target than that. A larger scale tends to give fewer
 // cuts and more routes, so this looks for the largest that fits.
 //
+// A join is a node that several edges lead into. Cutting all the ways into one never adds to the
+// routes, if several go on from it. Other cuts may, as in a tree, and then a scale can also have
+// too many routes by being too small, and mislead the search. So a refusal only comes of cuts at
+// joins.
+//
 // Edges that the entry doesn't lead to must have no say in any of this.
 
 import ./cuts { are_valid, keeps }
@@ -37,10 +42,13 @@ pub fn add_cuts(
   claim if result is some(cuts) { are_valid(graph, search, cuts) and keeps(cuts, given) }
   claim never panics
 
-  even = cuts_by_weight(graph, search, given, even_weights(graph, search), max_routes)
+  arrivals = count_arrivals(graph, search)
+  even = cuts_by_weight(graph, search, given, even_weights(graph, arrivals), max_routes)
   amounts = traffic else return even
   weights = traffic_weights(graph, search, amounts)
-  quiet = cuts_by_weight(graph, search, given, weights, max_routes) else return even
+  quiet = cuts_by_weight(graph, search, given, weights, max_routes)
+    else cuts_by_weight(graph, search, given, only_at_joins(graph, arrivals, weights), max_routes)
+    else return even
 
   // Many quiet cuts can carry more than a few busy ones.
   if even is some(cuts) and traffic_on(cuts, amounts) <= traffic_on(quiet, amounts) { return even }
@@ -86,18 +94,36 @@ fn cuts_by_weight(
   best
 }
 
-// The edges into a node share a weight of 1. So they're cut together, and sooner where many join,
-// as they do after a wide switch.
-fn even_weights(graph: FlowGraph, search: Search) -> List<F64> {
+// For each node, how many edges lead into it.
+fn count_arrivals(graph: FlowGraph, search: Search) -> List<F64> {
   proved require search.is_of(graph)
-  claim result.size == graph.edges.size
+  claim result.size == graph.node_count
 
   var arrivals = List.filled(graph.node_count, 0.0)
   for edge in graph.edges {
     if search.is_found[edge.from] { arrivals[edge.to] += 1.0 }
   }
 
-  graph.edges.map(edge => 1.0 / arrivals[edge.to])
+  arrivals
+}
+
+// These weights for the edges into joins, and for the rest, one that's never cut.
+fn only_at_joins(graph: FlowGraph, arrivals: [F64], weights: [F64]) -> List<F64> {
+  proved require arrivals.size == graph.node_count and weights.size == graph.edges.size
+  claim result.size == graph.edges.size
+
+  List.filled_by(weights.size, edge => {
+    if arrivals[graph.edges[edge].to] > 1.0 { weights[edge] } else { F64.infinity() }
+  })
+}
+
+// The edges into a join share a weight of 1. So they're cut together, and sooner where many join,
+// as they do after a wide switch.
+fn even_weights(graph: FlowGraph, arrivals: [F64]) -> List<F64> {
+  proved require arrivals.size == graph.node_count
+  claim result.size == graph.edges.size
+
+  only_at_joins(graph, arrivals, graph.edges.map(edge => 1.0 / arrivals[edge.to]))
 }
 
 // An edge weighs its traffic, but those that are about as quiet as the quietest into their node

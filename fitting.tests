@@ -24,7 +24,10 @@ test "some scale fits a limit of the edges plus the exits" (seed: u32) {
   search = Search(graph)
   limit = graph.edges.size + graph.is_exit.count(is_exit => is_exit)
   traffic = random_traffic(edit rng, graph)
-  for weights in [even_weights(graph, search), traffic_weights(graph, search, traffic)] {
+  for weights in [
+    even_weights(graph, count_arrivals(graph, search)),
+    traffic_weights(graph, search, traffic),
+  ] {
     expect cuts_by_weight(graph, search, cuts_for(graph, search, []), weights, limit) is not none
   }
 }

@@ -2,7 +2,7 @@
 
 import pathprofile { FlowGraph, Numbering, TooManyRoutes }
 import random
-import ../samples { choices, random_edges, random_graph, set_bits }
+import ../samples { choices, random_edges, random_graph, row_traffic, set_bits }
 
 // A decision tree with 512 exits, beside a row of 20 choices.
 fn tree_and_row() -> FlowGraph {
@@ -24,6 +24,18 @@ test "a tree beside a row is fitted by a few cuts in the row" {
 test "two ways and then three are fitted to five routes" {
   graph = FlowGraph(4, [(0, 1), (1, 2), (1, 2), (2, 3), (2, 3), (2, 3)], 0, [3])
   expect Numbering.fitted(graph, 5).route_count() == 5
+}
+
+test "a tight limit still keeps the cuts off busy edges" {
+  graph = tree_and_row()
+  traffic = List.filled(1023, 1) + row_traffic(20, 99, 1)
+  numbering = Numbering.fitted(graph, 1024, traffic: traffic)
+  expect numbering.cut_edges().all(edge => traffic[edge] == 1)
+}
+
+test "a loop is cut on the way into its head, where routes start anyway" {
+  graph = FlowGraph(4, [(0, 1), (1, 2), (2, 1), (2, 3), (2, 3)], 0, [3])
+  expect Numbering.fitted(graph, 4).cut_edges() == [0, 2]
 }
 
 // Most edges lead a short way forward, so that routes multiply. The rest make loops and dead ends.
