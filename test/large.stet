@@ -39,7 +39,7 @@ fn check_run(name: Str, numbering: Numbering, run: [Int]) {
   if edges != run { panic("{name}: a run doesn't read back") }
 }
 
-fn check_fitted(name: Str, graph: FlowGraph, limit: Int, traffic: [Int]?, run: [Int]) {
+fn checked_fit(name: Str, graph: FlowGraph, limit: Int, traffic: [Int]?, run: [Int]) -> Numbering {
   start = Clock.monotonic()
   numbering = Numbering.fitted(graph, limit, traffic: traffic)
   if Clock.monotonic() - start > 10s { panic("{name}: fitting took more than 10 seconds") }
@@ -48,6 +48,7 @@ fn check_fitted(name: Str, graph: FlowGraph, limit: Int, traffic: [Int]?, run: [
 
   later = Numbering.with_cuts(graph, numbering.cut_edges())
   if later.encode_run(run) != numbering.encode_run(run) { panic("{name}: its numbers changed") }
+  numbering
 }
 
 fn check_suited_row(row: FlowGraph, evens: [Int]) {
@@ -57,6 +58,16 @@ fn check_suited_row(row: FlowGraph, evens: [Int]) {
   if Clock.monotonic() - start > 10s { panic("a suited row: it took more than 10 seconds") }
   if evens.any(edge => numbering.increment(edge + 1) != 0) { panic("a suited row: busy edges add") }
   check_run("a suited row", numbering, evens)
+}
+
+// Each stage leads to the next, and to the one after that.
+fn check_fitted_skips(stages: Int) {
+  steps = List.filled_by(stages, node => (node, node + 1))
+  skips = List.filled_by(stages - 1, node => (node, node + 2))
+  run = List.filled_by(stages, edge => edge)
+  numbering =
+    checked_fit("skips", FlowGraph(stages + 1, steps + skips, 0, [stages]), 1 << 31, none, run)
+  if numbering.encode_run(run).size > stages / 10 { panic("skips: a run has too many routes") }
 }
 
 fn check(name: Str, graph: FlowGraph, route_count: Int, runs: [List<Int>]) {
@@ -92,11 +103,18 @@ fn main() {
     size / 2,
   ])
   evens = List.filled_by(size / 2, node => 2 * node)
-  check_fitted("a row", row, 1 << 31, none, evens)
-  check_fitted("a row with traffic", row, 1 << 31, along.map(edge => 99 - 98 * (edge % 2)), evens)
-  check_fitted("a row with no room", row, size + 1, none, evens)
+  _ = checked_fit("a row", row, 1 << 31, none, evens)
+  _ = checked_fit(
+    "a row with traffic",
+    row,
+    1 << 31,
+    along.map(edge => 99 - 98 * (edge % 2)),
+    evens,
+  )
+  _ = checked_fit("a row with no room", row, size + 1, none, evens)
   check_suited_row(row, evens)
-  check_fitted("fitted loops", loops, 2 * size + 1, none, along)
+  _ = checked_fit("fitted loops", loops, 2 * size + 1, none, along)
+  check_fitted_skips(size / 2)
 
   check("scattered nodes", FlowGraph(size, [(0, 1)], 0, [1]), 1, [[0]])
 
