@@ -95,3 +95,7 @@ pub fn check_same_numbers(a: Numbering, b: Numbering) {
   for edge in 0..a.graph.edges.size { expect a.increment(edge) == b.increment(edge) }
   for node in 0..a.graph.node_count { expect a.start_value(node) == b.start_value(node) }
 }
+
+pub fn cut_traffic(numbering: Numbering, traffic: [Int]) -> i128 {
+  numbering.cut_edges().sum(edge => i128(traffic[edge]))
+}

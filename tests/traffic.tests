@@ -3,11 +3,7 @@
 import pathprofile { FlowGraph, NoSuchEdge, Numbering, TrafficError }
 import random
 import ../samples { random_graph, random_traffic, row, row_traffic, while_loop }
-import ./model { check_same_numbers }
-
-fn cut_traffic(numbering: Numbering, traffic: [Int]) -> i128 {
-  numbering.cut_edges().sum(edge => i128(traffic[edge]))
-}
+import ./model { check_same_numbers, cut_traffic }
 
 test "bad traffic is refused, whether or not a cut is needed" {
   limit = each(6, 5, -1)
