@@ -94,20 +94,25 @@ route 28435 takes 99 edges from node 101
 Only quiet edges were added, so the busy run is whole but for the named cut. Save `cut_edges()` with
 a profile, along with the graph, whose edges have to stay in the same order.
 
-**The rule.** A graph that already fits gets no more cuts. Otherwise, working back from the exits,
-*an edge is cut if more routes go on from its target than its weight times a scale*, and more than
-one. The scale is the largest that 16 steps of bisection find to fit.
-- With no traffic, only edges into a *join* are cut, which is a node that several edges lead into.
-  They share a weight of 1 equally.
-- With traffic, an edge's weight is its traffic, and 0 counts as a tiny amount. But one with at most
-  8 times the traffic of the quietest edge into the same node weighs the same as that edge, so that
-  they're cut together. If no scale fits, it's tried again with only the edges into joins. These
-  cuts are used if they carry less traffic than those for no traffic.
+**The rules.** A graph that already fits gets no more cuts. Edges that the entry doesn't lead to are
+left out, and make no difference. A *join* is a node that several edges lead into. Fitting works
+back from the exits, and only adds a cut where several routes go on from the edge's target.
+1. An edge's *allowance* is its weight times a scale. *It's cut if more routes go on from its target
+   than that.* The scale is the largest that 16 steps of bisection find to fit.
+2. *Where that cuts an edge into a join, a wall goes up, and the edges that go round the join are
+   cut too.* That starts the count again, even if the join can be skipped. Nodes are put in levels,
+   by how many routes go on from them with no added cuts, and a node that isn't a join has the level
+   of the one before. The wall stands just above the join's level. An edge may still cross it if the
+   routes that go on are at most the square root of its allowance.
+3. With no traffic, only edges into joins are cut, and those into each join share a weight of 1.
+4. With traffic, an edge's weight is its traffic, and 0 counts as a tiny amount. But one with at
+   most 8 times the traffic of the quietest edge into the same node weighs the same as that edge, so
+   that they're cut together. An edge may cross a wall if it weighs over 8 times as much as the
+   quietest into that wall's join. If no scale fits, it's tried again with only the edges into
+   joins. These cuts are used if they carry less traffic than those for no traffic.
 
-Edges that the entry doesn't lead to are left out of all this, and make no difference.
-
-The cuts aren't always the best possible. Choosing them takes 16 passes over the graph, or up to 48 with
-traffic.
+The cuts aren't always the best possible. Choosing them takes a sort of the nodes and 16 passes over
+the graph, or up to 48 with traffic.
 
 ## Adding nothing on busy edges
 An edge whose increment is 0 needs no addition. Call `suited_to` on any numbering, whether it's
@@ -246,9 +251,9 @@ rather than let a misused sum wrap around.
 - That the edges cut for loops are the back edges of a depth-first search that tries edges in order.
   They're compared with a recursive search, and the search's order with the `graph` package's.
 - That fitting adds few cuts, that they carry little traffic, and that it doesn't fall back on
-  cutting every edge. It's tried on rows of branches, drawn functions and random graphs. Other
-  shapes can get many more cuts than they need. In a workflow of 1,000 stages that can each be
-  skipped, fitting splits a run into 308 routes, where named cuts can give 12 (REVIEWS.md).
+  cutting every edge. It's tried on rows of branches, drawn functions and random graphs. On drawn
+  workflows whose stages can be skipped, it comes within twice of the best cuts into equal blocks.
+  Other shapes may get more cuts than they need.
 - That fitting accepts a limit below the edges plus the exits if some more cuts would fit it. It's
   compared with every set of cuts on graphs of nine edges, and with a random search on larger ones.
 - That edges which the entry doesn't lead to change neither the added cuts nor a refusal.

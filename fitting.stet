@@ -4,6 +4,9 @@
 // edge is cut if more routes go on from its target than that. A larger scale tends to give fewer
 // cuts and more routes, so this looks for the largest that fits.
 //
+// Those cuts don't start the count again if other edges go round them, as when a stage can be
+// skipped. So a wall goes up above a join whose edges are cut, and edges that cross it are cut too.
+//
 // A join is a node that several edges lead into. Cutting all the ways into one never adds to the
 // routes, if several go on from it. Other cuts may, as in a tree, and then a scale can also have
 // too many routes by being too small, and mislead the search. So a refusal only comes of cuts at
@@ -13,7 +16,9 @@
 
 import ./cuts { are_valid, keeps }
 import ./flow { FlowGraph }
+import ./layout { Layout }
 import ./search { Search }
+import ./walls { Walls }
 
 // The weight of an edge with no traffic. Any count is allowed on an edge with some traffic before
 // two routes are allowed on one with none.
@@ -29,6 +34,18 @@ const bisection_steps = 16
 // An edge with up to this many times another's traffic is about as quiet.
 const similar_traffic = 8.0
 
+type Weights {
+  edges: List<F64>,
+  // For each join, the weight of the lightest edge into it, and so of any wall above it.
+  nodes: List<F64>,
+  // A wall stops the edges that weigh up to this many times as much as it does.
+  wall_strength: F64,
+}
+
+spec fn Weights.are_of(self, graph: FlowGraph) -> Bool {
+  @edges.size == graph.edges.size and @nodes.size == graph.node_count
+}
+
 // The given cuts and some more, or none if no scale was found to fit.
 pub fn add_cuts(
   graph: FlowGraph,
@@ -42,17 +59,17 @@ pub fn add_cuts(
   claim if result is some(cuts) { are_valid(graph, search, cuts) and keeps(cuts, given) }
   claim never panics
 
-  arrivals = count_arrivals(graph, search)
-  even = cuts_by_weight(graph, search, given, even_weights(graph, arrivals), max_routes)
+  layout = Layout(graph, search, given)
+  even = try cuts_by_weight(graph, search, given, layout, even_weights(graph, layout), max_routes)
   amounts = traffic else return even
   weights = traffic_weights(graph, search, amounts)
-  quiet = cuts_by_weight(graph, search, given, weights, max_routes)
-    else cuts_by_weight(graph, search, given, only_at_joins(graph, arrivals, weights), max_routes)
+  at_joins = weights.only_at_joins(graph, layout)
+  quiet = cuts_by_weight(graph, search, given, layout, weights, max_routes)
+    else cuts_by_weight(graph, search, given, layout, at_joins, max_routes)
     else return even
 
   // Many quiet cuts can carry more than a few busy ones.
-  if even is some(cuts) and traffic_on(cuts, amounts) <= traffic_on(quiet, amounts) { return even }
-  quiet
+  if traffic_on(even, amounts) <= traffic_on(quiet, amounts) { even } else { quiet }
 }
 
 fn traffic_on(cuts: [Bool], traffic: [Int]) -> i128 {
@@ -72,18 +89,19 @@ fn cuts_by_weight(
   graph: FlowGraph,
   search: Search,
   given: [Bool],
-  weights: [F64],
+  layout: Layout,
+  weights: Weights,
   max_routes: Int,
 ) -> List<Bool>? {
   proved require search.is_of(graph) and are_valid(graph, search, given)
-  proved require weights.size == graph.edges.size
+  proved require layout.is_of(graph, search) and weights.are_of(graph)
   claim if result is some(cuts) { are_valid(graph, search, cuts) and keeps(cuts, given) }
   claim never panics
 
   var low = least_scale, high = greatest_scale, best: List<Bool>? = none
   for _ in 0..bisection_steps {
     scale = (low * high).sqrt()
-    if cuts_at_scale(graph, search, given, weights, scale, max_routes) is some(cuts) {
+    if cuts_at_scale(graph, search, given, layout, weights, scale, max_routes) is some(cuts) {
       best = cuts
       low = scale
     } else {
@@ -94,55 +112,49 @@ fn cuts_by_weight(
   best
 }
 
-// For each node, how many edges lead into it.
-fn count_arrivals(graph: FlowGraph, search: Search) -> List<F64> {
-  proved require search.is_of(graph)
-  claim result.size == graph.node_count
+// The edges into a join share a weight of 1. So they're cut together, and sooner where many join,
+// as they do after a wide switch. These weights aren't traffic, so any wall stops any edge.
+fn even_weights(graph: FlowGraph, layout: Layout) -> Weights {
+  proved require layout.arrivals.size == graph.node_count
+  claim result.are_of(graph)
 
-  var arrivals = List.filled(graph.node_count, 0.0)
-  for edge in graph.edges {
-    if search.is_found[edge.from] { arrivals[edge.to] += 1.0 }
+  nodes = layout.arrivals.map(count => 1.0 / count)
+  edges = graph.edges.map(edge => nodes[edge.to])
+  Weights { edges, nodes, wall_strength: F64.infinity() }.only_at_joins(graph, layout)
+}
+
+// The same weights, but any edge that doesn't lead into a join is too heavy to cut.
+fn Weights.only_at_joins(take self, graph: FlowGraph, layout: Layout) -> Weights {
+  proved require @are_of(graph) and layout.arrivals.size == graph.node_count
+  claim result.are_of(graph)
+
+  for edge, ends in graph.edges {
+    if not layout.is_join(ends.to) { @edges[edge] = F64.infinity() }
   }
 
-  arrivals
-}
-
-// These weights for the edges into joins, and for the rest, one that's never cut.
-fn only_at_joins(graph: FlowGraph, arrivals: [F64], weights: [F64]) -> List<F64> {
-  proved require arrivals.size == graph.node_count and weights.size == graph.edges.size
-  claim result.size == graph.edges.size
-
-  List.filled_by(weights.size, edge => {
-    if arrivals[graph.edges[edge].to] > 1.0 { weights[edge] } else { F64.infinity() }
-  })
-}
-
-// The edges into a join share a weight of 1. So they're cut together, and sooner where many join,
-// as they do after a wide switch.
-fn even_weights(graph: FlowGraph, arrivals: [F64]) -> List<F64> {
-  proved require arrivals.size == graph.node_count
-  claim result.size == graph.edges.size
-
-  only_at_joins(graph, arrivals, graph.edges.map(edge => 1.0 / arrivals[edge.to]))
+  self
 }
 
 // An edge weighs its traffic, but those that are about as quiet as the quietest into their node
 // weigh the same as it, and so are cut with it. Cutting one way into a node only stops the count
 // from growing, so that the node before needs a cut too. Cutting them all starts the count again.
-fn traffic_weights(graph: FlowGraph, search: Search, traffic: [Int]) -> List<F64> {
+fn traffic_weights(graph: FlowGraph, search: Search, traffic: [Int]) -> Weights {
   proved require search.is_of(graph) and traffic.size == graph.edges.size
-  claim result.size == graph.edges.size
+  claim result.are_of(graph)
 
   var quietest = List.filled(graph.node_count, Int.max_value())
   for edge, ends in graph.edges {
     if search.is_found[ends.from] { quietest[ends.to] = min(quietest[ends.to], traffic[edge]) }
   }
 
-  List.filled_by(traffic.size, edge => {
+  edges = List.filled_by(traffic.size, edge => {
     own = F64(traffic[edge])
     least = F64(quietest[graph.edges[edge].to])
     least_weight + if own <= similar_traffic * least { least } else { own }
   })
+
+  nodes = quietest.map(least => least_weight + F64(least))
+  Weights { edges, nodes, wall_strength: similar_traffic }
 }
 
 // The cuts that this scale calls for, or none if they leave too many routes.
@@ -150,30 +162,41 @@ fn cuts_at_scale(
   graph: FlowGraph,
   search: Search,
   given: [Bool],
-  weights: [F64],
+  layout: Layout,
+  weights: Weights,
   scale: F64,
   max_routes: Int,
 ) -> List<Bool>? {
   proved require search.is_of(graph) and are_valid(graph, search, given)
-  proved require weights.size == graph.edges.size
+  proved require layout.is_of(graph, search) and weights.are_of(graph)
   claim if result is some(cuts) { are_valid(graph, search, cuts) and keeps(cuts, given) }
   claim never panics
 
   var cuts = copy given, counts = List.filled(graph.node_count, 0)
   var is_start = List.filled(graph.node_count, false)
   is_start[graph.entry] = true
-  for node in search.order {
+  var walls = Walls()
+  for node in layout.order {
+    walls.climb_to(layout.levels[node])
     var count = if graph.is_exit[node] { 1 } else { 0 }
     for edge in search.leaving[node] {
       to = graph.edges[edge].to
+      weight = weights.edges[edge]
+      allowance = weight * scale
 
-      // A cut edge takes a number itself, so it saves nothing unless several routes go on.
-      if counts[to] > 1 and F64(counts[to]) > weights[edge] * scale { cuts[edge] = true }
+      // An edge that leads to few routes may cross a wall, as one into a loop's body often does.
+      is_stopped = exceeds(counts[to], allowance.sqrt())
+        and walls.heaviest_down_to(layout.levels[to]) is some(wall)
+        and weight <= weights.wall_strength * wall
+      if is_stopped or exceeds(counts[to], allowance) { cuts[edge] = true }
       if cuts[edge] { is_start[to] = true }
       count = try count.checked_add(if cuts[edge] { 1 } else { counts[to] })
     }
 
     counts[node] = count
+    if layout.is_join(node) and exceeds(count, weights.nodes[node] * scale) {
+      walls.raise(weights.nodes[node])
+    }
   }
 
   var total = 0
@@ -183,3 +206,6 @@ fn cuts_at_scale(
 
   if total <= max_routes { cuts } else { none }
 }
+
+// A cut edge takes a number itself, so it saves nothing unless several routes go on.
+fn exceeds(count: Int, allowance: F64) -> Bool { count > 1 and F64(count) > allowance }
