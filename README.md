@@ -38,6 +38,11 @@ demo/main.stet monitors a workflow an edge at a time. Run it with `stet run demo
 `FlowGraph(node_count, edges, entry, exits)` takes any shape, with parallel edges, loops of every
 kind and dead code. A *completed run* follows edges from the entry, and stops at an exit.
 
+**List as an exit every node where a run can end,** including crashes and calls that never return.
+An exit may have edges out of it too. A run that ends anywhere else is never complete. Its last
+route has no number, so its sum may be another route's, and the edge counts come out wrong with no
+error, as [Counting edges](#counting-edges) shows.
+
 ## Numbering routes
 An edge that closes a loop is *cut*, and you can have others cut too. A *route* starts at the entry
 or at a cut edge's target, and either stops at an exit or ends with a cut edge. So a run is a series
@@ -161,7 +166,14 @@ route 5
 | `reconstruct(readings)` | Every edge's count. Fails with `ReadingError` if one would be negative or overflow. |
 
 Read the counters only when every run that they've counted is complete. An unfinished run can give
-wrong counts with no error.
+wrong counts with no error. Waiting doesn't help if a run has ended at a node that isn't an exit, so
+list crashes and calls that never return as exits too. Take the edges (0, 1), (1, 2) and (1, 3),
+with traffic [100, 99, 1], where 60 runs end at node 2 and 40 crash at node 3:
+
+| Exits | Counters | Readings | Rebuilt counts |
+|-|-|-|-|
+| 2 and 3 | Edges 1 and 2 | [60, 40] | [100, 60, 40], which are right |
+| 2 alone | Edge 1 | [60] | [60, 60, 0]. The crashed runs have vanished, and the readings can't show it. |
 
 Each call takes about linear time. Time and memory grow with `node_count`, even for nodes that no
 edge uses. Calls that take one edge's number panic if there's no such edge.

@@ -123,6 +123,7 @@ pub fn Placement.counter_on(self, edge: Int) -> Int? {
 
 // How many times each edge was taken, given each counter's reading. Only read the counters when
 // every run that they've counted is complete, since an unfinished one can't always be noticed.
+// A run that ended anywhere but at an exit, as by a crash, stays unfinished.
 pub fn Placement.reconstruct(self, readings: [Int]) -> List<Int> fails ReadingError {
   claim every counts: List<Int> {
     if @explains(counts, readings) { succeeds and result == counts }

@@ -33,7 +33,9 @@ pub type FlowGraph {
   claim every edge in @edges { 0 <= edge.from < @node_count and 0 <= edge.to < @node_count }
 
 // Makes a graph from (from, to) pairs. Any shape is allowed: parallel edges, loops of every kind,
-// edges into the entry or out of an exit, and nodes that no completed run can visit.
+// edges into the entry or out of an exit, and nodes that no completed run can visit. List as an
+// exit every node where a run can end, even by a crash, or those runs will silently make counts
+// wrong.
 pub fn FlowGraph.new(node_count: Int, edges: [(Int, Int)], entry: Int, exits: [Int]) -> FlowGraph
     fails GraphError {
   claim succeeds

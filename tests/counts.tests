@@ -33,6 +33,16 @@ test "three counters give all six counts of a loop" {
   expect placement.reconstruct([70, 5, 3]) == [3, 75, 70, 5, 75, 3]
 }
 
+test "runs that crash are counted if the crash is an exit, and otherwise go missing" {
+  // Sixty runs end at node 2, and forty crash at node 3.
+  edges = [(0, 1), (1, 2), (1, 3)]
+  listed = Placement(FlowGraph(4, edges, 0, [2, 3]), [100, 99, 1])
+  expect listed.counters == [1, 2] and listed.reconstruct([60, 40]) == [100, 60, 40]
+
+  unlisted = Placement(FlowGraph(4, edges, 0, [2]), [100, 99, 1])
+  expect unlisted.counters == [1] and unlisted.reconstruct([60]) == [60, 60, 0]
+}
+
 test "readings of the wrong size or sign are refused" {
   placement = Placement(while_loop(), [1, 100, 90, 10, 100, 1])
   expect placement.reconstruct([1, 1]) fails :wrong_size
