@@ -33,9 +33,8 @@ fn describe(route: Route) -> Text {
   text
 }
 
-// All that's kept for an article on its way is one sum.
-fn print_routes(graph: FlowGraph) {
-  numbering = Numbering(graph, max_routes: 1000)  // The limit keeps `hits` small.
+// How often each route was taken. All that's kept for an article on its way is one sum.
+fn count_hits(numbering: Numbering) -> List<Int> {
   var hits = List.filled(numbering.route_count(), 0)
   for run in runs {
     var sum = 0
@@ -46,8 +45,13 @@ fn print_routes(graph: FlowGraph) {
     hits[sum] += 1
   }
 
+  hits
+}
+
+fn print_routes(graph: FlowGraph) {
+  numbering = Numbering(graph, max_routes: 1000)  // The limit keeps the list of hits small.
   Console.print("The workflow has {numbering.route_count()} routes:")
-  for number, count in hits {
+  for number, count in count_hits(numbering) {
     route = numbering.decode(number) else panic("every number below the count is a route's")
     Console.print("  #{number}  {count}x  {describe(route)}")
   }
@@ -69,14 +73,17 @@ fn print_counts(graph: FlowGraph) {
   }
 }
 
-fn main() {
-  graph = FlowGraph(
+fn workflow() -> FlowGraph {
+  FlowGraph(
     State.all.size,
     steps.map(step => (Int(step.from), Int(step.to))),
     entry: Int(State.draft),
     exits: [Int(State.published), Int(State.rejected)],
   )
+}
 
+fn main() {
+  graph = workflow()
   print_routes(graph)
   print_counts(graph)
 }

@@ -22,3 +22,10 @@ test "the demo finds each route that was taken, and each step's count" {
     "  rebuilt  4x  approved > published",
   ]
 }
+
+test "the demo finds the same routes once increments suit the traffic, whichever step is busiest" {
+  busiest = each(0..steps.size)
+  traffic = List.filled_by(steps.size, step => if step == busiest { 1 } else { 0 })
+  numbering = Numbering(workflow())
+  expect count_hits(numbering.suited_to(traffic)) == count_hits(numbering)
+}
