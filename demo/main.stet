@@ -37,7 +37,7 @@ fn describe(route: Route) -> Text {
 fn count_hits(numbering: Numbering) -> List<Int> {
   var hits = List.filled(numbering.route_count(), 0)
   for run in runs {
-    var sum = 0
+    var sum = numbering.initial_sum()
     for edge in run {
       if numbering.follow(edit sum, edge) is some(number) { hits[number] += 1 }
     }
