@@ -37,6 +37,16 @@ test "a caller's limit is the most routes that are allowed" {
   expect Numbering(while_loop(), max_routes: 5) fails TooManyRoutes { limit: 5 }
 }
 
+test "the order of the edges decides where a loop with two ways in is cut, and so a refusal" {
+  rest = [(1, 2), (2, 1), (1, 3), (1, 3)]
+  numbering = Numbering(FlowGraph(4, [(0, 1), (0, 2)] + rest, 0, [3]), max_routes: 8)
+  expect numbering.cut_edges() == [3] and numbering.route_count() == 7
+
+  swapped = FlowGraph(4, [(0, 2), (0, 1)] + rest, 0, [3])
+  expect Numbering(swapped).cut_edges() == [2] and Numbering(swapped).route_count() == 9
+  expect Numbering(swapped, max_routes: 8) fails TooManyRoutes { limit: 8 }
+}
+
 test "every graph has more routes than a negative limit, even one that has none" {
   limit = each(-1, Int.min_value())
   no_routes = FlowGraph(2, [], 0, [1])

@@ -38,6 +38,14 @@ pub fn skip_edges(length: Int, longest: Int) -> List<(Int, Int)> {
 // A workflow whose stages can be skipped, though not two in a row.
 pub fn skips(length: Int) -> FlowGraph { FlowGraph(length + 1, skip_edges(length, 2), 0, [length]) }
 
+// A decision tree with 512 exits, beside a row of 20 choices.
+pub fn tree_and_row() -> FlowGraph {
+  tree = List.filled_by(1022, edge => (edge / 2, edge + 1))
+  beside = choices(20).map(((from, to)) => (1023 + from, 1023 + to))
+  exits = List.filled_by(512, leaf => 511 + leaf)
+  FlowGraph(1044, tree + [(0, 1023)] + beside, 0, exits + [1043])
+}
+
 // The positions of the bits that are set among the lowest `count`.
 pub fn set_bits(mask: Int, count: Int) -> List<Int> {
   List.filled_by(count, bit => bit).filter(bit => (mask >> bit) & 1 == 1)

@@ -56,6 +56,17 @@ test "readings in which more runs leave a node than reached it are refused" {
   expect placement.reconstruct([1, 2]) fails :negative(2)
 }
 
+test "readings of a loop that no run entered are accepted, since no count is negative" {
+  placement = Placement(while_loop(), [1, 100, 90, 10, 100, 1])
+  expect placement.reconstruct([2, 0, 0]) == [0, 2, 2, 0, 2, 0]
+}
+
+test "a ring that isn't joined to the rest has a tree and a counter of its own" {
+  placement = Placement(FlowGraph(5, [(0, 1), (2, 3), (3, 4), (4, 2)], 0, [1]), [5, 3, 1, 2])
+  expect placement.counters == [0, 2]
+  expect placement.reconstruct([7, 0]) == [7, 0, 0, 0]
+}
+
 test "a count may be the largest Int, and one that's larger is refused" {
   most = Int.max_value()
   placement = Placement(while_loop(), [1, 100, 90, 10, 100, 1])

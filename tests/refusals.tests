@@ -2,15 +2,7 @@
 
 import pathprofile { FlowGraph, Numbering, TooManyRoutes }
 import random
-import ../samples { choices, random_edges, random_graph, row_traffic, set_bits }
-
-// A decision tree with 512 exits, beside a row of 20 choices.
-fn tree_and_row() -> FlowGraph {
-  tree = List.filled_by(1022, edge => (edge / 2, edge + 1))
-  row = choices(20).map(((from, to)) => (1023 + from, 1023 + to))
-  exits = List.filled_by(512, leaf => 511 + leaf)
-  FlowGraph(1044, tree + [(0, 1023)] + row, 0, exits + [1043])
-}
+import ../samples { random_edges, random_graph, row_traffic, set_bits, tree_and_row }
 
 test "a tree beside a row is fitted by a few cuts in the row" {
   graph = tree_and_row()

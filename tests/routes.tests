@@ -111,6 +111,14 @@ test "edges that aren't a completed run are refused" {
   expect numbering.encode_run([]) fails :unfinished
 }
 
+test "a lost edge goes unnoticed by follow, but encode_run refuses it" {
+  numbering = Numbering(while_loop())
+  var sum = numbering.initial_sum()
+  expect [0, 1, 4].filter_map(edge => numbering.follow(edit sum, edge)) == [0]
+  expect numbering.decode(0) == Route { start: 0, edges: [0, 1, 2, 4] }
+  expect numbering.encode_run([0, 1, 4]) fails :bad_step(2)
+}
+
 test "a run's numbers decode to the edges that it took" (seed: u32) {
   var rng = random.new(seed)
   for _ in 0..20 {

@@ -68,6 +68,17 @@ test "the busiest edge adds nothing even if it's cut" {
   expect decoded(numbering, [1, 2, 5, 7]) == [[1, 2], [5, 7]]
 }
 
+test "the busiest edge adds nothing even if it leads to a dead end" {
+  numbering = Numbering(FlowGraph(3, [(0, 1), (0, 1), (0, 2)], 0, [1])).suited_to([1, 1, 9])
+  expect [0, 1, 2].map(edge => numbering.increment(edge)) == [-2, -1, 0]
+  expect numbering.initial_sum() == 2 and numbering.route_count() == 2
+  expect numbering.encode_run([0]) == [0] and numbering.encode_run([1]) == [1]
+
+  var sum = numbering.initial_sum()
+  expect numbering.follow(edit sum, 2) is none
+  expect sum == 2 and numbering.decode(sum) is none
+}
+
 test "a run may stop at an exit or go on, and unreached edges add nothing" {
   graph = FlowGraph(4, [(0, 1), (0, 1), (1, 2), (1, 2), (3, 2), (3, 2)], 0, [1, 2])
   numbering = Numbering(graph).suited_to([1, 5, 1, 5, 1, 5])
