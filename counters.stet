@@ -4,29 +4,7 @@ part proofs/counters
 
 import ./flow { FlowGraph }
 import ./spanning { Branch }
-
-// Why expected traffic was refused. `negative` has the edge's number.
-pub type TrafficError = wrong_size | negative(Int)
-
-TrafficError is Shown {
-  fn text(self) -> Text {
-    match self {
-      :wrong_size => "the traffic needs one number for each edge"
-      :negative(edge) => "the traffic on edge {edge} is negative"
-    }
-  }
-}
-
-pub spec fn is_traffic_of(graph: FlowGraph, traffic: [Int]) -> Bool {
-  traffic.size == graph.edges.size and traffic.all(amount => amount >= 0)
-}
-
-pub fn check_traffic(graph: FlowGraph, traffic: [Int]) fails TrafficError {
-  claim succeeds == is_traffic_of(graph, traffic)
-
-  if traffic.size != graph.edges.size { fail :wrong_size }
-  if traffic.find_where(amount => amount < 0) is some(edge) { fail :negative(edge) }
-}
+import ./traffic { TrafficError, check_traffic }
 
 // Why readings were refused. `negative` and `too_large` have the number of an edge, whose count
 // would be below 0 or wouldn't fit in an Int.

@@ -11,7 +11,6 @@
 
 part routes, suiting, proofs/numbering, proofs/refusal, proofs/repeating, proofs/suiting
 
-import ./counters { TrafficError, check_traffic, is_traffic_of }
 import ./cuts {
   NoSuchEdge, all_exist, are_valid, check_named, cuts_everywhere, cuts_for, given_cuts, keeps,
 }
@@ -20,6 +19,7 @@ import ./flow { FlowGraph }
 import ./search { Search, finds_all }
 import ./shares { Share, Shares }
 import ./totals { route_total, routes_from }
+import ./traffic { TrafficError, check_traffic, is_traffic_of }
 
 pub data TooManyRoutes { limit: Int }
 

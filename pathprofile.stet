@@ -6,6 +6,7 @@ import ./counters
 import ./cuts
 import ./flow
 import ./numbering
+import ./traffic
 
 pub type FlowGraph = flow.FlowGraph
 pub type Edge = flow.Edge
@@ -17,6 +18,7 @@ pub type NoSuchEdge = cuts.NoSuchEdge
 pub type Route = numbering.Route
 pub type RouteError = numbering.RouteError
 
+pub type TrafficError = traffic.TrafficError
+
 pub type Placement = counters.Placement
-pub type TrafficError = counters.TrafficError
 pub type ReadingError = counters.ReadingError

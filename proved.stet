@@ -5,6 +5,7 @@ import ./cuts
 import ./flow { FlowGraph }
 import ./numbering { Numbering, Route }
 import ./search { Search }
+import ./traffic { is_traffic_of }
 
 // A function's own `never panics` leaves out the arguments that a `require` or a parameter's type
 // rules out. These call each function as a user would, with any numbers at all.
@@ -165,7 +166,7 @@ pub proof fn traffic_changes_no_number(numbers: Numbering, traffic: [Int], numbe
       and every edge in 0..numbers.graph.edges.size { suited.is_cut(edge) == numbers.is_cut(edge) }
   }
 
-  if counters.is_traffic_of(numbers.graph, traffic) {
+  if is_traffic_of(numbers.graph, traffic) {
     numbering.cuts_decide_numbers(numbers.suited_to(traffic), numbers, number)
   }
 }
