@@ -163,7 +163,8 @@ pub fn Numbering.fitted(
   Numbering.of(graph, search, everywhere, max_routes) else fail TooManyRoutes { limit: max_routes }
 }
 
-// Every numbering is made here. Returns none if there are more than `max_routes` routes.
+// Numbers the routes with just these edges cut, and plain increments. Returns none if there are
+// more than `max_routes` routes.
 fn Numbering.of(
   take graph: FlowGraph,
   search: Search,

@@ -97,7 +97,7 @@ pub fn live_runs_decode(numbers: Numbering, run: [Int]) -> Bool {
 }
 
 // Routes start at the entry and at the targets of cut edges, and nowhere else.
-pub proof fn starts_are_the_entry_and_heads(numbers: Numbering, node: Int) {
+pub proof fn starts_are_the_entry_and_cut_targets(numbers: Numbering, node: Int) {
   claim (numbers.start_value(node) is not none)
     == (node == numbers.graph.entry
       or any edge, ends in numbers.graph.edges { ends.to == node and numbers.is_cut(edge) })

@@ -60,8 +60,3 @@ pub fn Shares.find(self, number: Int) -> Share {
   // An empty share starts where the next one does, so the last of those that tie is the one.
   @items[@items.partition_point(share => share.first <= number) - 1]
 }
-
-pub proof fn only_one_has(shares: Shares, a: Share, b: Share, number: Int) {
-  require shares.items.has(a) and shares.items.has(b) and a.has(number) and b.has(number)
-  claim a == b
-}

@@ -34,8 +34,8 @@ pub spec fn routes_from(graph: FlowGraph, search: Search, cuts: [Bool], node: In
 
 // Routes start at the entry, and at the target of each cut edge.
 pub spec fn routes_starting_at(graph: FlowGraph, search: Search, cuts: [Bool], node: Int) -> Int {
-  is_head = any edge, ends in graph.edges { ends.to == node and cuts.get(edge) == true }
-  if node == graph.entry or is_head { routes_from(graph, search, cuts, node) } else { 0 }
+  is_cut_target = any edge, ends in graph.edges { ends.to == node and cuts.get(edge) == true }
+  if node == graph.entry or is_cut_target { routes_from(graph, search, cuts, node) } else { 0 }
 }
 
 pub spec fn route_total(graph: FlowGraph, search: Search, cuts: [Bool]) -> Int {

@@ -61,7 +61,7 @@ test "numbers read back in the graph with the most routes" (number: Int) {
 
 test "a run ends a route each time that it goes round a loop" {
   numbering = Numbering(while_loop())
-  var sum = 0
+  var sum = numbering.initial_sum()
   expect [0, 1, 3, 4, 1, 2, 4, 5].map(edge => numbering.follow(edit sum, edge))
     == [none, none, none, some(1), none, none, some(3), none]
   expect sum == 5
@@ -82,7 +82,7 @@ test "a run is followed exactly in the graph with the most routes" (number: Size
   numbering = Numbering(FlowGraph(63, choices(62), 0, List.filled_by(63, node => node)))
   for wanted in [number, 1 << 62, Int.max_value() - 1 - number, Int.max_value() - 1] {
     route = numbering.decode(wanted) else panic("it's below the count")
-    var sum = 0
+    var sum = numbering.initial_sum()
     for edge in route.edges { expect numbering.follow(edit sum, edge) is none }
     expect sum == wanted and numbering.encode_run(route.edges) == [wanted]
   }
@@ -99,7 +99,7 @@ test "a loop is followed exactly when its head's numbers are huge" {
 
 test "a loop that has no way out still has numbered routes" {
   numbering = Numbering(FlowGraph(3, [(0, 1), (1, 1), (1, 1)], 0, [2]))
-  var sum = 0
+  var sum = numbering.initial_sum()
   expect [0, 2, 1, 2].filter_map(edge => numbering.follow(edit sum, edge)) == [1, 2, 3]
 }
 
