@@ -14,7 +14,7 @@
 //
 // Edges that the entry doesn't lead to must have no say in any of this.
 
-import ./cuts { are_valid, keeps }
+import ./cuts { are_valid_cut_flags, keeps_every_cut }
 import ./flow { FlowGraph }
 import ./layout { Layout }
 import ./search { Search }
@@ -50,35 +50,39 @@ spec fn Weights.are_of(self, graph: FlowGraph) -> Bool {
 pub fn add_cuts(
   graph: FlowGraph,
   search: Search,
-  given: [Bool],
+  must_cut: [Bool],
   traffic: [Int]?,
   max_routes: Int,
 ) -> List<Bool>? {
-  proved require search.is_of(graph) and are_valid(graph, search, given)
+  proved require search.is_of(graph) and are_valid_cut_flags(graph, search, must_cut)
   proved require if traffic is some(amounts) { amounts.size == graph.edges.size }
-  claim if result is some(cuts) { are_valid(graph, search, cuts) and keeps(cuts, given) }
+  claim if result is some(is_cut) {
+    are_valid_cut_flags(graph, search, is_cut) and keeps_every_cut(is_cut, must_cut)
+  }
+
   claim never panics
 
-  layout = Layout(graph, search, given)
-  even = try cuts_by_weight(graph, search, given, layout, even_weights(graph, layout), max_routes)
+  layout = Layout(graph, search, must_cut)
+  even =
+    try cuts_by_weight(graph, search, must_cut, layout, even_weights(graph, layout), max_routes)
   amounts = traffic else return even
   weights = traffic_weights(graph, search, amounts)
   at_joins = weights.only_at_joins(graph, layout)
-  quiet = cuts_by_weight(graph, search, given, layout, weights, max_routes)
-    else cuts_by_weight(graph, search, given, layout, at_joins, max_routes)
+  quiet = cuts_by_weight(graph, search, must_cut, layout, weights, max_routes)
+    else cuts_by_weight(graph, search, must_cut, layout, at_joins, max_routes)
     else return even
 
   // Many quiet cuts can carry more than a few busy ones.
   if traffic_on(even, amounts) <= traffic_on(quiet, amounts) { even } else { quiet }
 }
 
-fn traffic_on(cuts: [Bool], traffic: [Int]) -> i128 {
-  proved require cuts.size == traffic.size
+fn traffic_on(is_cut: [Bool], traffic: [Int]) -> i128 {
+  proved require is_cut.size == traffic.size
   claim never panics
 
   var total: i128 = 0
   for edge, amount in traffic {
-    if cuts[edge] { total += amount }
+    if is_cut[edge] { total += amount }
   }
 
   total
@@ -88,21 +92,24 @@ fn traffic_on(cuts: [Bool], traffic: [Int]) -> i128 {
 fn cuts_by_weight(
   graph: FlowGraph,
   search: Search,
-  given: [Bool],
+  must_cut: [Bool],
   layout: Layout,
   weights: Weights,
   max_routes: Int,
 ) -> List<Bool>? {
-  proved require search.is_of(graph) and are_valid(graph, search, given)
+  proved require search.is_of(graph) and are_valid_cut_flags(graph, search, must_cut)
   proved require layout.is_of(graph, search) and weights.are_of(graph)
-  claim if result is some(cuts) { are_valid(graph, search, cuts) and keeps(cuts, given) }
+  claim if result is some(is_cut) {
+    are_valid_cut_flags(graph, search, is_cut) and keeps_every_cut(is_cut, must_cut)
+  }
+
   claim never panics
 
   var low = least_scale, high = greatest_scale, best: List<Bool>? = none
   for _ in 0..bisection_steps {
     scale = (low * high).sqrt()
-    if cuts_at_scale(graph, search, given, layout, weights, scale, max_routes) is some(cuts) {
-      best = cuts
+    if cuts_at_scale(graph, search, must_cut, layout, weights, scale, max_routes) is some(is_cut) {
+      best = is_cut
       low = scale
     } else {
       high = scale
@@ -161,18 +168,21 @@ fn traffic_weights(graph: FlowGraph, search: Search, traffic: [Int]) -> Weights 
 fn cuts_at_scale(
   graph: FlowGraph,
   search: Search,
-  given: [Bool],
+  must_cut: [Bool],
   layout: Layout,
   weights: Weights,
   scale: F64,
   max_routes: Int,
 ) -> List<Bool>? {
-  proved require search.is_of(graph) and are_valid(graph, search, given)
+  proved require search.is_of(graph) and are_valid_cut_flags(graph, search, must_cut)
   proved require layout.is_of(graph, search) and weights.are_of(graph)
-  claim if result is some(cuts) { are_valid(graph, search, cuts) and keeps(cuts, given) }
+  claim if result is some(is_cut) {
+    are_valid_cut_flags(graph, search, is_cut) and keeps_every_cut(is_cut, must_cut)
+  }
+
   claim never panics
 
-  var cuts = copy given, counts = List.filled(graph.node_count, 0)
+  var is_cut = copy must_cut, counts = List.filled(graph.node_count, 0)
   var is_start = List.filled(graph.node_count, false)
   is_start[graph.entry] = true
   var walls = Walls()
@@ -188,9 +198,9 @@ fn cuts_at_scale(
       is_stopped = exceeds(counts[to], allowance.sqrt())
         and walls.heaviest_down_to(layout.levels[to]) is some(wall)
         and weight <= weights.wall_strength * wall
-      if is_stopped or exceeds(counts[to], allowance) { cuts[edge] = true }
-      if cuts[edge] { is_start[to] = true }
-      count = try count.checked_add(if cuts[edge] { 1 } else { counts[to] })
+      if is_stopped or exceeds(counts[to], allowance) { is_cut[edge] = true }
+      if is_cut[edge] { is_start[to] = true }
+      count = try count.checked_add(if is_cut[edge] { 1 } else { counts[to] })
     }
 
     counts[node] = count
@@ -204,7 +214,7 @@ fn cuts_at_scale(
     if is_start[node] { total = try total.checked_add(count) }
   }
 
-  if total <= max_routes { cuts } else { none }
+  if total <= max_routes { is_cut } else { none }
 }
 
 // A cut edge takes a number itself, so it saves nothing unless several routes go on.

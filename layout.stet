@@ -22,8 +22,8 @@ pub spec fn Layout.is_of(self, graph: FlowGraph, search: Search) -> Bool {
     and every node in @order { search.rank(node) >= 0 }
 }
 
-pub fn Layout.new(graph: FlowGraph, search: Search, cuts: [Bool]) -> Layout {
-  proved require search.is_of(graph) and cuts.size == graph.edges.size
+pub fn Layout.new(graph: FlowGraph, search: Search, must_cut: [Bool]) -> Layout {
+  proved require search.is_of(graph) and must_cut.size == graph.edges.size
   claim result.is_of(graph, search)
   claim never panics
 
@@ -34,7 +34,7 @@ pub fn Layout.new(graph: FlowGraph, search: Search, cuts: [Bool]) -> Layout {
     for edge in search.leaving[node] {
       to = graph.edges[edge].to
       arrivals[to] += 1.0
-      levels[node] = log_of_sum(levels[node], if cuts[edge] { 0.0 } else { levels[to] })
+      levels[node] = log_of_sum(levels[node], if must_cut[edge] { 0.0 } else { levels[to] })
     }
   }
 
@@ -42,7 +42,7 @@ pub fn Layout.new(graph: FlowGraph, search: Search, cuts: [Bool]) -> Layout {
   for node in reverse search.order {
     for edge in search.leaving[node] {
       to = graph.edges[edge].to
-      if arrivals[to] == 1.0 and not cuts[edge] { levels[to] = levels[node] }
+      if arrivals[to] == 1.0 and not must_cut[edge] { levels[to] = levels[node] }
     }
   }
 

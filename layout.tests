@@ -1,5 +1,5 @@
 import random
-import ./cuts { cuts_for }
+import ./cuts { flag_required_cuts }
 import ./samples { random_edges, random_graph, row }
 
 test "a level counts routes that are too many for a float" {
@@ -12,12 +12,12 @@ test "an edge that isn't cut leads to an earlier node, and only goes down into a
   var rng = random.new(seed)
   graph = random_graph(edit rng, 30, 60)
   search = Search(graph)
-  cuts = cuts_for(graph, search, random_edges(edit rng, graph).first_items(3))
-  layout = Layout(graph, search, cuts)
+  must_cut = flag_required_cuts(graph, search, random_edges(edit rng, graph).first_items(3))
+  layout = Layout(graph, search, must_cut)
   expect layout.order.sorted() == search.order.sorted()
   for edge, ends in graph.edges {
     position = layout.order.find(ends.from) else continue
-    if cuts[edge] { continue }
+    if must_cut[edge] { continue }
     expect layout.order[..position].has(ends.to)
     expect layout.is_join(ends.to) or layout.levels[ends.to] == layout.levels[ends.from]
   }

@@ -12,7 +12,8 @@
 part routes, suiting, proofs/numbering, proofs/refusal, proofs/repeating, proofs/suiting
 
 import ./cuts {
-  NoSuchEdge, all_exist, are_valid, check_named, cuts_everywhere, cuts_for, given_cuts, keeps,
+  NoSuchEdge, are_edges_of, are_valid_cut_flags, check_named, flag_reached_edges,
+  flag_required_cuts, keeps_every_cut, required_cut_flags,
 }
 import ./fitting
 import ./flow { FlowGraph }
@@ -58,15 +59,15 @@ pub type Numbering {
 // Numbers a graph's routes, or fails if there are more than `max_routes`.
 pub fn Numbering.new(take graph: FlowGraph, max_routes: Int = Int.max_value()) -> Numbering
     fails TooManyRoutes {
-  spec loops = given_cuts(old graph, [])
-  spec total = route_total(old graph, Search(old graph), loops)
+  spec required_flags = required_cut_flags(old graph, [])
+  spec total = route_total(old graph, Search(old graph), required_flags)
 
   claim if succeeds {
     result.graph == old graph and result.route_count() <= max_routes and result.is_plain()
   }
 
   claim if total <= max_routes {
-    succeeds and result.route_count() == total and result.has_cuts(loops)
+    succeeds and result.route_count() == total and result.has_cut_flags(required_flags)
   } else {
     fails TooManyRoutes { limit: max_routes }
   }
@@ -75,8 +76,8 @@ pub fn Numbering.new(take graph: FlowGraph, max_routes: Int = Int.max_value()) -
   claim terminates
 
   search = Search(graph)
-  cuts = cuts_for(graph, search, [])
-  Numbering.of(graph, search, cuts, max_routes) else fail TooManyRoutes { limit: max_routes }
+  must_cut = flag_required_cuts(graph, search, [])
+  Numbering.of(graph, search, must_cut, max_routes) else fail TooManyRoutes { limit: max_routes }
 }
 
 // Numbers a graph's routes with these edges cut, as well as those that close loops. Fails if there
@@ -86,16 +87,16 @@ pub fn Numbering.with_cuts(
   cuts: [Int],
   max_routes: Int = Int.max_value(),
 ) -> Numbering fails NoSuchEdge | TooManyRoutes {
-  spec wanted = given_cuts(old graph, cuts)
-  spec total = route_total(old graph, Search(old graph), wanted)
+  spec required_flags = required_cut_flags(old graph, cuts)
+  spec total = route_total(old graph, Search(old graph), required_flags)
 
-  claim if not all_exist(old graph, cuts) {
+  claim if not are_edges_of(old graph, cuts) {
     fails NoSuchEdge { .. }
   } else if total <= max_routes {
     succeeds
       and result.graph == old graph
       and result.route_count() == total
-      and result.has_cuts(wanted)
+      and result.has_cut_flags(required_flags)
       and result.is_plain()
   } else {
     fails TooManyRoutes { limit: max_routes }
@@ -106,8 +107,8 @@ pub fn Numbering.with_cuts(
 
   check_named(graph, cuts)
   search = Search(graph)
-  given = cuts_for(graph, search, cuts)
-  Numbering.of(graph, search, given, max_routes) else fail TooManyRoutes { limit: max_routes }
+  must_cut = flag_required_cuts(graph, search, cuts)
+  Numbering.of(graph, search, must_cut, max_routes) else fail TooManyRoutes { limit: max_routes }
 }
 
 // Like `with_cuts`, but if there are too many routes, it cuts more edges until there aren't. That
@@ -119,16 +120,16 @@ pub fn Numbering.fitted(
   cuts: [Int] = [],
   traffic: [Int]? = none,
 ) -> Numbering fails NoSuchEdge | TrafficError | TooManyRoutes {
-  spec wanted = given_cuts(old graph, cuts)
-  spec fits = route_total(old graph, Search(old graph), wanted) <= max_routes
+  spec required_flags = required_cut_flags(old graph, cuts)
+  spec fits = route_total(old graph, Search(old graph), required_flags) <= max_routes
   spec has_room = max_routes >= (old graph).edges.size + (old graph).is_exit.count_of(true)
 
-  claim if not all_exist(old graph, cuts) {
+  claim if not are_edges_of(old graph, cuts) {
     fails NoSuchEdge { .. }
   } else if traffic is some(amounts) and not is_traffic_of(old graph, amounts) {
     fails TrafficError
   } else if fits {
-    succeeds and result.has_cuts(wanted)
+    succeeds and result.has_cut_flags(required_flags)
   } else if has_room {
     succeeds
   } else {
@@ -138,7 +139,7 @@ pub fn Numbering.fitted(
   claim if succeeds {
     result.graph == old graph
       and result.route_count() <= max_routes
-      and keeps(result.cuts(), wanted)
+      and keeps_every_cut(result.cut_flags(), required_flags)
       and result.is_plain()
   }
 
@@ -148,19 +149,19 @@ pub fn Numbering.fitted(
   check_named(graph, cuts)
   if traffic is some(amounts) { check_traffic(graph, amounts) }
   search = Search(graph)
-  given = cuts_for(graph, search, cuts)
-  if Numbering.of(graph, search, given, max_routes) is some(numbering) { return numbering }
+  must_cut = flag_required_cuts(graph, search, cuts)
+  if Numbering.of(graph, search, must_cut, max_routes) is some(numbering) { return numbering }
 
   // The counts that fitting works out aren't proved, so numbering has the last word. Cutting every
   // edge is the last resort, which keeps the promise above without relying on them.
-  if fitting.add_cuts(graph, search, given, traffic, max_routes) is some(chosen)
-      and Numbering.of(graph, search, chosen, max_routes) is some(numbering) {
+  if fitting.add_cuts(graph, search, must_cut, traffic, max_routes) is some(is_cut)
+      and Numbering.of(graph, search, is_cut, max_routes) is some(numbering) {
     return numbering
   }
 
-  everywhere = cuts_everywhere(graph, search)
-  proof totals.cut_everywhere(graph, search, everywhere)
-  Numbering.of(graph, search, everywhere, max_routes) else fail TooManyRoutes { limit: max_routes }
+  is_reached = flag_reached_edges(graph, search)
+  proof totals.cut_everywhere(graph, search, is_reached)
+  Numbering.of(graph, search, is_reached, max_routes) else fail TooManyRoutes { limit: max_routes }
 }
 
 // Numbers the routes with just these edges cut, and plain increments. Returns none if there are
@@ -168,18 +169,18 @@ pub fn Numbering.fitted(
 fn Numbering.of(
   take graph: FlowGraph,
   search: Search,
-  cuts: [Bool],
+  is_cut: [Bool],
   max_routes: Int,
 ) -> Numbering? {
   proved require identical(search, Search(graph))
-  proved require search.is_of(graph) and are_valid(graph, search, cuts)
-  spec total = route_total(old graph, search, cuts)
+  proved require search.is_of(graph) and are_valid_cut_flags(graph, search, is_cut)
+  spec total = route_total(old graph, search, is_cut)
 
   claim (result is not none) == (total <= max_routes)
   claim if result is some(numbering) {
     numbering.graph == old graph
       and numbering.route_count() == total
-      and numbering.has_cuts(cuts)
+      and numbering.has_cut_flags(is_cut)
       and numbering.is_plain()
   }
 
@@ -187,24 +188,24 @@ fn Numbering.of(
 
   // No node that the entry leads to has more routes than the whole graph, so if any count
   // overflows, the graph has too many.
-  tables = try Tables.of(graph, search, cuts)
-  proof totals_agree(graph, search, cuts, tables)
+  tables = try Tables.of(graph, search, is_cut)
+  proof totals_agree(graph, search, is_cut, tables)
   (starts, start_values) = try number_starts(graph, tables)
   if starts.total > max_routes { return none }
   Numbering { graph, tables, starts, start_values }
 }
 
 // Numbers every node that the entry leads to. Returns none if a count overflows.
-fn Tables.of(graph: FlowGraph, search: Search, cuts: [Bool]) -> Tables? {
-  proved require search.is_of(graph) and are_valid(graph, search, cuts)
+fn Tables.of(graph: FlowGraph, search: Search, is_cut: [Bool]) -> Tables? {
+  proved require search.is_of(graph) and are_valid_cut_flags(graph, search, is_cut)
   claim if result is some(tables) {
     tables.is_sound(graph)
       and tables.is_plain()
-      and tables.follows(graph, search, cuts, search.order.size)
-      and tables.has_true_counts(graph, search, cuts)
+      and tables.follows(graph, search, is_cut, search.order.size)
+      and tables.has_true_counts(graph, search, is_cut)
   }
 
-  claim if result is none { route_total(graph, search, cuts) > Int.max_value() }
+  claim if result is none { route_total(graph, search, is_cut) > Int.max_value() }
 
   claim never panics
 
@@ -217,12 +218,12 @@ fn Tables.of(graph: FlowGraph, search: Search, cuts: [Bool]) -> Tables? {
 
   for rank, node in search.order {
     invariant tables.is_sound(graph) and tables.is_plain() and tables.ranks_are_below(rank)
-    invariant tables.follows(graph, search, cuts, rank)
-      and tables.has_true_counts(graph, search, cuts)
+    invariant tables.follows(graph, search, is_cut, rank)
+      and tables.has_true_counts(graph, search, is_cut)
 
-    proof next_count_is_true(graph, search, cuts, tables, rank)
-    proof totals.node_has_no_more(graph, search, cuts, node)
-    if not tables.number_node(graph, cuts, node, search.leaving[node], proof_only(rank)) {
+    proof next_count_is_true(graph, search, is_cut, tables, rank)
+    proof totals.node_has_no_more(graph, search, is_cut, node)
+    if not tables.number_node(graph, is_cut, node, search.leaving[node], proof_only(rank)) {
       return none
     }
   }
@@ -234,7 +235,7 @@ fn Tables.of(graph: FlowGraph, search: Search, cuts: [Bool]) -> Tables? {
 fn Tables.number_node(
   edit self,
   graph: FlowGraph,
-  cuts: [Bool],
+  is_cut: [Bool],
   node: Int,
   leaving: [Int],
   rank: ProofOnly<Int>,
@@ -242,9 +243,9 @@ fn Tables.number_node(
   require 0 <= node < @forks.size and @forks[node] is none
   proved require @is_sound(graph) and @is_plain() and @ranks_are_below(rank) and rank >= 0
   proved require graph.lists_edges_from(node, leaving, graph.edges.size)
-  proved require cuts.size == graph.edges.size
-  proved require every edge in leaving { cuts[edge] or @is_numbered(graph.edges[edge].to) }
-  spec count = (old self).count_by(graph, cuts, node, leaving)
+  proved require is_cut.size == graph.edges.size
+  proved require every edge in leaving { is_cut[edge] or @is_numbered(graph.edges[edge].to) }
+  spec count = (old self).count_by(graph, is_cut, node, leaving)
 
   claim result == (count <= Int.max_value())
   claim if result { @count_from(node) == count }
@@ -260,7 +261,7 @@ fn Tables.number_node(
   claim if result {
     every edge, ends in graph.edges {
       if ends.from == node {
-        @steps[edge].is_cut == cuts[edge]
+        @steps[edge].is_cut == is_cut[edge]
       } else {
         @steps[edge] == (old @steps)[edge]
       }
@@ -279,15 +280,15 @@ fn Tables.number_node(
     invariant every i in 0..at {
       fork.items[i].owner == leaving[i]
         and @is_edge_share(graph, fork.items[i])
-        and @steps[leaving[i]].is_cut == cuts[leaving[i]]
+        and @steps[leaving[i]].is_cut == is_cut[leaving[i]]
     }
 
-    invariant fork.total == (old self).count_by(graph, cuts, node, leaving[..at])
+    invariant fork.total == (old self).count_by(graph, is_cut, node, leaving[..at])
 
     // In postorder, a target is only unnumbered if its edge closes a loop, and so is cut.
-    size = if cuts[edge] { 1 } else { @fork(graph.edges[edge].to).total }
+    size = if is_cut[edge] { 1 } else { @fork(graph.edges[edge].to).total }
     increment = fork.add(edge, size) else return false
-    @steps[edge] = Step { increment, is_cut: cuts[edge] }
+    @steps[edge] = Step { increment, is_cut: is_cut[edge] }
   }
 
   @forks[node] = fork

@@ -4,7 +4,7 @@ fn Numbering.increments(self) -> List<Int> {
   List.filled_by(@graph.edges.size, edge => @increment(edge))
 }
 
-fn Numbering.cut_flags(self) -> List<Bool> {
+fn Numbering.is_each_cut(self) -> List<Bool> {
   List.filled_by(@graph.edges.size, edge => @is_cut(edge))
 }
 
@@ -13,12 +13,12 @@ test "the graph in Ball and Larus's paper has six routes" {
   numbering = Numbering(FlowGraph(6, edges, 0, [5]))
   expect numbering.route_count() == 6
   expect numbering.increments() == [0, 2, 0, 2, 0, 0, 1, 0]
-  expect not numbering.cut_flags().has(true)
+  expect not numbering.is_each_cut().has(true)
 }
 
 test "a loop is cut at the edge that goes back, and its head starts routes too" {
   numbering = Numbering(while_loop())
-  expect numbering.cut_flags() == [false, false, false, false, true, false]
+  expect numbering.is_each_cut() == [false, false, false, false, true, false]
   expect numbering.route_count() == 6
   expect numbering.start_value(0) == 0 and numbering.start_value(1) == 3
   expect numbering.start_value(each(-1, 2, 4, 5)) is none

@@ -17,7 +17,7 @@ pub fn Numbering.suited_to(take self, traffic: [Int]) -> Numbering fails Traffic
   claim if succeeds {
     result.graph == before.graph
       and result.route_count() == before.route_count()
-      and result.has_cuts(before.cuts())
+      and result.has_cut_flags(before.cut_flags())
   }
 
   claim if succeeds {

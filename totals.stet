@@ -1,7 +1,7 @@
 // How many routes a graph has, in arithmetic that can't overflow. Only claims use this. It shares
-// the search's order and the list of cuts with the numbering, and nothing else.
+// the search's order and the cut flags with the numbering, and nothing else.
 
-import ./cuts { are_valid }
+import ./cuts { are_valid_cut_flags }
 import ./flow { FlowGraph, Walk }
 import ./search { Search }
 
@@ -10,7 +10,7 @@ import ./search { Search }
 pub spec fn routes_by(
   graph: FlowGraph,
   search: Search,
-  cuts: [Bool],
+  is_cut: [Bool],
   node: Int,
   count: Int,
 ) -> Int {
@@ -18,35 +18,35 @@ pub spec fn routes_by(
   decreases (search.rank(node) + 1, count)
 
   ends = graph.edges.get(count - 1) else return if graph.is_exit.get(node) == true { 1 } else { 0 }
-  routes_by(graph, search, cuts, node, count - 1)
+  routes_by(graph, search, is_cut, node, count - 1)
     + if ends.from != node {
       0
-    } else if cuts.get(count - 1) == false and search.rank(ends.to) < search.rank(node) {
-      routes_by(graph, search, cuts, ends.to, graph.edges.size)
+    } else if is_cut.get(count - 1) == false and search.rank(ends.to) < search.rank(node) {
+      routes_by(graph, search, is_cut, ends.to, graph.edges.size)
     } else {
       1
     }
 }
 
-pub spec fn routes_from(graph: FlowGraph, search: Search, cuts: [Bool], node: Int) -> Int {
-  routes_by(graph, search, cuts, node, graph.edges.size)
+pub spec fn routes_from(graph: FlowGraph, search: Search, is_cut: [Bool], node: Int) -> Int {
+  routes_by(graph, search, is_cut, node, graph.edges.size)
 }
 
 // Routes start at the entry, and at the target of each cut edge.
-pub spec fn routes_starting_at(graph: FlowGraph, search: Search, cuts: [Bool], node: Int) -> Int {
-  is_cut_target = any edge, ends in graph.edges { ends.to == node and cuts.get(edge) == true }
-  if node == graph.entry or is_cut_target { routes_from(graph, search, cuts, node) } else { 0 }
+pub spec fn routes_starting_at(graph: FlowGraph, search: Search, is_cut: [Bool], node: Int) -> Int {
+  is_cut_target = any edge, ends in graph.edges { ends.to == node and is_cut.get(edge) == true }
+  if node == graph.entry or is_cut_target { routes_from(graph, search, is_cut, node) } else { 0 }
 }
 
-pub spec fn route_total(graph: FlowGraph, search: Search, cuts: [Bool]) -> Int {
-  range_list(0, graph.node_count).sum(node => routes_starting_at(graph, search, cuts, node))
+pub spec fn route_total(graph: FlowGraph, search: Search, is_cut: [Bool]) -> Int {
+  range_list(0, graph.node_count).sum(node => routes_starting_at(graph, search, is_cut, node))
 }
 
 // How many of its source's routes take this edge.
-pub spec fn routes_along(graph: FlowGraph, search: Search, cuts: [Bool], edge: Int) -> Int {
+pub spec fn routes_along(graph: FlowGraph, search: Search, is_cut: [Bool], edge: Int) -> Int {
   ends = graph.edges.get(edge) else return 0
-  if cuts.get(edge) == false and search.rank(ends.to) < search.rank(ends.from) {
-    routes_from(graph, search, cuts, ends.to)
+  if is_cut.get(edge) == false and search.rank(ends.to) < search.rank(ends.from) {
+    routes_from(graph, search, is_cut, ends.to)
   } else {
     1
   }
@@ -56,38 +56,38 @@ pub spec fn routes_along(graph: FlowGraph, search: Search, cuts: [Bool], edge: I
 pub proof fn routes_add_up(
   graph: FlowGraph,
   search: Search,
-  cuts: [Bool],
+  is_cut: [Bool],
   node: Int,
   leaving: [Int],
   count: Int,
 ) {
   require 0 <= node < graph.node_count and 0 <= count <= graph.edges.size
   require graph.lists_edges_from(node, leaving, count)
-  claim routes_by(graph, search, cuts, node, count)
+  claim routes_by(graph, search, is_cut, node, count)
     == (if graph.is_exit[node] { 1 } else { 0 })
-      + leaving.sum(edge => routes_along(graph, search, cuts, edge))
+      + leaving.sum(edge => routes_along(graph, search, is_cut, edge))
   decreases count
 
   if count > 0 {
     earlier = if graph.edges[count - 1].from == node { leaving.size - 1 } else { leaving.size }
-    routes_add_up(graph, search, cuts, node, leaving[..earlier], count - 1)
+    routes_add_up(graph, search, is_cut, node, leaving[..earlier], count - 1)
   }
 }
 
-proof fn edge_has_no_more(graph: FlowGraph, search: Search, cuts: [Bool], edge: Int, count: Int) {
+proof fn edge_has_no_more(graph: FlowGraph, search: Search, is_cut: [Bool], edge: Int, count: Int) {
   require 0 <= edge < count <= graph.edges.size
-  claim routes_along(graph, search, cuts, edge)
-    <= routes_by(graph, search, cuts, graph.edges[edge].from, count)
+  claim routes_along(graph, search, is_cut, edge)
+    <= routes_by(graph, search, is_cut, graph.edges[edge].from, count)
 
-  if edge < count - 1 { edge_has_no_more(graph, search, cuts, edge, count - 1) }
+  if edge < count - 1 { edge_has_no_more(graph, search, is_cut, edge, count - 1) }
 }
 
-proof fn start_has_no_more(graph: FlowGraph, search: Search, cuts: [Bool], node: Int) {
+proof fn start_has_no_more(graph: FlowGraph, search: Search, is_cut: [Bool], node: Int) {
   require 0 <= node < graph.node_count
-  claim routes_starting_at(graph, search, cuts, node) <= route_total(graph, search, cuts)
+  claim routes_starting_at(graph, search, is_cut, node) <= route_total(graph, search, is_cut)
 
   nodes = range_list(0, graph.node_count)
-  sum_without(nodes, node, other => routes_starting_at(graph, search, cuts, other))
+  sum_without(nodes, node, other => routes_starting_at(graph, search, is_cut, other))
 }
 
 // A walk's last edge is either cut, so that routes start where it ends, or comes from a node
@@ -95,79 +95,79 @@ proof fn start_has_no_more(graph: FlowGraph, search: Search, cuts: [Bool], node:
 proof fn walk_end_has_no_more(
   graph: FlowGraph,
   search: Search,
-  cuts: [Bool],
+  is_cut: [Bool],
   edges: [Int],
   node: Int,
 ) {
-  require search.is_of(graph) and are_valid(graph, search, cuts)
+  require search.is_of(graph) and are_valid_cut_flags(graph, search, is_cut)
   require graph.is_walk(graph.entry, edges, node)
   claim search.rank(node) >= 0
-    and routes_from(graph, search, cuts, node) <= route_total(graph, search, cuts)
+    and routes_from(graph, search, is_cut, node) <= route_total(graph, search, is_cut)
 
-  start_has_no_more(graph, search, cuts, node)
+  start_has_no_more(graph, search, is_cut, node)
   if edges.last() is some(edge) {
-    walk_end_has_no_more(graph, search, cuts, edges[..edges.size - 1], graph.edges[edge].from)
-    edge_has_no_more(graph, search, cuts, edge, graph.edges.size)
+    walk_end_has_no_more(graph, search, is_cut, edges[..edges.size - 1], graph.edges[edge].from)
+    edge_has_no_more(graph, search, is_cut, edge, graph.edges.size)
   }
 }
 
 // No node that the entry leads to has more routes than the whole graph.
-pub proof fn node_has_no_more(graph: FlowGraph, search: Search, cuts: [Bool], node: Int) {
-  require search.is_of(graph) and are_valid(graph, search, cuts)
+pub proof fn node_has_no_more(graph: FlowGraph, search: Search, is_cut: [Bool], node: Int) {
+  require search.is_of(graph) and are_valid_cut_flags(graph, search, is_cut)
   require graph.leads_to(graph.entry, node)
-  claim routes_from(graph, search, cuts, node) <= route_total(graph, search, cuts)
+  claim routes_from(graph, search, is_cut, node) <= route_total(graph, search, is_cut)
 
   prove every walk: Walk {
     if graph.is_walk(graph.entry, walk.edges, node) {
-      routes_from(graph, search, cuts, node) <= route_total(graph, search, cuts)
+      routes_from(graph, search, is_cut, node) <= route_total(graph, search, is_cut)
     }
   } by {
-    walk_end_has_no_more(graph, search, cuts, walk.edges, node)
+    walk_end_has_no_more(graph, search, is_cut, walk.edges, node)
   }
 }
 
 // If every edge that the entry leads to is cut, there's at most a route for each edge and each
 // exit.
-pub proof fn cut_everywhere(graph: FlowGraph, search: Search, cuts: [Bool]) {
-  require search.is_of(graph) and cuts.size == graph.edges.size
-  require every edge, ends in graph.edges { cuts[edge] == (search.rank(ends.from) >= 0) }
-  claim route_total(graph, search, cuts) <= graph.edges.size + graph.is_exit.count_of(true)
+pub proof fn cut_everywhere(graph: FlowGraph, search: Search, is_cut: [Bool]) {
+  require search.is_of(graph) and is_cut.size == graph.edges.size
+  require every edge, ends in graph.edges { is_cut[edge] == (search.rank(ends.from) >= 0) }
+  claim route_total(graph, search, is_cut) <= graph.edges.size + graph.is_exit.count_of(true)
 
   nodes = range_list(0, graph.node_count)
-  one_route_each(graph, search, cuts, graph.edges.size)
+  one_route_each(graph, search, is_cut, graph.edges.size)
   sum_le(
     nodes,
-    node => routes_starting_at(graph, search, cuts, node),
-    node => routes_if_found(graph, search, cuts, node, graph.edges.size),
+    node => routes_starting_at(graph, search, is_cut, node),
+    node => routes_if_found(graph, search, is_cut, node, graph.edges.size),
   )
 }
 
 spec fn routes_if_found(
   graph: FlowGraph,
   search: Search,
-  cuts: [Bool],
+  is_cut: [Bool],
   node: Int,
   count: Int,
 ) -> Int {
-  if search.rank(node) >= 0 { routes_by(graph, search, cuts, node, count) } else { 0 }
+  if search.rank(node) >= 0 { routes_by(graph, search, is_cut, node, count) } else { 0 }
 }
 
-proof fn one_route_each(graph: FlowGraph, search: Search, cuts: [Bool], count: Int) {
-  require cuts.size == graph.edges.size and 0 <= count <= graph.edges.size
-  require every edge, ends in graph.edges { cuts[edge] == (search.rank(ends.from) >= 0) }
+proof fn one_route_each(graph: FlowGraph, search: Search, is_cut: [Bool], count: Int) {
+  require is_cut.size == graph.edges.size and 0 <= count <= graph.edges.size
+  require every edge, ends in graph.edges { is_cut[edge] == (search.rank(ends.from) >= 0) }
   claim range_list(0, graph.node_count)
-      .sum(node => routes_if_found(graph, search, cuts, node, count))
+      .sum(node => routes_if_found(graph, search, is_cut, node, count))
     <= count + graph.is_exit.count_of(true)
   decreases count
 
   nodes = range_list(0, graph.node_count)
   if count > 0 {
-    one_route_each(graph, search, cuts, count - 1)
+    one_route_each(graph, search, is_cut, count - 1)
     sum_differs_at(
       nodes,
       graph.edges[count - 1].from,
-      node => routes_if_found(graph, search, cuts, node, count),
-      node => routes_if_found(graph, search, cuts, node, count - 1),
+      node => routes_if_found(graph, search, is_cut, node, count),
+      node => routes_if_found(graph, search, is_cut, node, count - 1),
     )
   }
 }

@@ -85,16 +85,16 @@ spec fn Tables.allows_shift(self, graph: FlowGraph, node: Int, shift: Int) -> Bo
   0 <= shift <= if graph.is_exit.get(node) == true { 0 } else { @count_from(node) }
 }
 
-// Just the search's first `count` nodes are numbered. Their edges are cut as `cuts` says, and the
+// Just the search's first `count` nodes are numbered. Their edges are cut as `is_cut` says, and the
 // other nodes' edges are untouched.
-spec fn Tables.follows(self, graph: FlowGraph, search: Search, cuts: [Bool], count: Int) -> Bool {
+spec fn Tables.follows(self, graph: FlowGraph, search: Search, is_cut: [Bool], count: Int) -> Bool {
   @fits(graph)
-    and cuts.size == graph.edges.size
+    and is_cut.size == graph.edges.size
     and search.ranks.size == graph.node_count
     and (every node, rank in search.ranks { @is_numbered(node) == (0 <= rank < count) })
     and every edge, ends in graph.edges {
       if @is_numbered(ends.from) {
-        @steps[edge].is_cut == cuts[edge]
+        @steps[edge].is_cut == is_cut[edge]
       } else {
         @steps[edge] == Step {}
       }
@@ -143,11 +143,11 @@ spec fn are_starts_sound(graph: FlowGraph, tables: Tables, starts: Shares, value
 }
 
 // For each edge, whether it's cut.
-spec fn Tables.cuts(self) -> [Bool] { @steps.map(step => step.is_cut) }
+spec fn Tables.cut_flags(self) -> [Bool] { @steps.map(step => step.is_cut) }
 
-internal spec fn Numbering.cuts(self) -> [Bool] { @tables.cuts() }
+internal spec fn Numbering.cut_flags(self) -> [Bool] { @tables.cut_flags() }
 
-internal spec fn Numbering.has_cuts(self, cuts: [Bool]) -> Bool { @cuts() == cuts }
+internal spec fn Numbering.has_cut_flags(self, is_cut: [Bool]) -> Bool { @cut_flags() == is_cut }
 
 // These edges lead from one node to the other, and none is cut.
 spec fn Numbering.goes_to(self, from: Int, edges: [Int], to: Int) -> Bool {

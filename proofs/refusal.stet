@@ -2,42 +2,47 @@
 
 part of numbering
 
-spec fn Tables.has_true_counts(self, graph: FlowGraph, search: Search, cuts: [Bool]) -> Bool {
+spec fn Tables.has_true_counts(self, graph: FlowGraph, search: Search, is_cut: [Bool]) -> Bool {
   every node in 0..graph.node_count {
-    if @is_numbered(node) { @count_from(node) == routes_from(graph, search, cuts, node) }
+    if @is_numbered(node) {
+      @count_from(node) == routes_from(graph, search, is_cut, node)
+    }
   }
 }
 
 // The size of the share that this edge would get, if its source were numbered next.
-spec fn Tables.count_along(self, graph: FlowGraph, cuts: [Bool], edge: Int) -> Int {
+spec fn Tables.count_along(self, graph: FlowGraph, is_cut: [Bool], edge: Int) -> Int {
   claim result >= 0
 
   ends = graph.edges.get(edge) else return 0
-  if cuts.get(edge) == false { @count_from(ends.to) } else { 1 }
+  if is_cut.get(edge) == false { @count_from(ends.to) } else { 1 }
 }
 
 // The count that `node` would get from these edges, if it were numbered next.
-spec fn Tables.count_by(self, graph: FlowGraph, cuts: [Bool], node: Int, edges: [Int]) -> Int {
+spec fn Tables.count_by(self, graph: FlowGraph, is_cut: [Bool], node: Int, edges: [Int]) -> Int {
   (if graph.is_exit.get(node) == true { 1 } else { 0 })
-    + edges.sum(edge => @count_along(graph, cuts, edge))
+    + edges.sum(edge => @count_along(graph, is_cut, edge))
 }
 
 proof fn next_count_is_true(
   graph: FlowGraph,
   search: Search,
-  cuts: [Bool],
+  is_cut: [Bool],
   tables: Tables,
   rank: Int,
 ) {
-  require search.is_of(graph) and are_valid(graph, search, cuts) and 0 <= rank < search.order.size
-  require tables.follows(graph, search, cuts, rank) and tables.has_true_counts(graph, search, cuts)
+  require search.is_of(graph)
+    and are_valid_cut_flags(graph, search, is_cut)
+    and 0 <= rank < search.order.size
+  require tables.follows(graph, search, is_cut, rank)
+    and tables.has_true_counts(graph, search, is_cut)
 
   spec node = search.order[rank]
 
-  claim tables.count_by(graph, cuts, node, search.leaving[node])
-    == routes_from(graph, search, cuts, node)
+  claim tables.count_by(graph, is_cut, node, search.leaving[node])
+    == routes_from(graph, search, is_cut, node)
 
-  totals.routes_add_up(graph, search, cuts, node, search.leaving[node], graph.edges.size)
+  totals.routes_add_up(graph, search, is_cut, node, search.leaving[node], graph.edges.size)
 }
 
 // The counts of all the starts.
@@ -76,9 +81,9 @@ proof fn started_among_all(graph: FlowGraph, tables: Tables, values: [Int?]) {
   }
 }
 
-proof fn totals_agree(graph: FlowGraph, search: Search, cuts: [Bool], tables: Tables) {
-  require search.is_of(graph) and are_valid(graph, search, cuts)
-  require tables.has_true_counts(graph, search, cuts)
-  require tables.follows(graph, search, cuts, search.order.size)
-  claim tables.count_all(graph) == route_total(graph, search, cuts)
+proof fn totals_agree(graph: FlowGraph, search: Search, is_cut: [Bool], tables: Tables) {
+  require search.is_of(graph) and are_valid_cut_flags(graph, search, is_cut)
+  require tables.has_true_counts(graph, search, is_cut)
+  require tables.follows(graph, search, is_cut, search.order.size)
+  claim tables.count_all(graph) == route_total(graph, search, is_cut)
 }

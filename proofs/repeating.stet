@@ -8,20 +8,20 @@ spec fn come_from_cuts(graph: FlowGraph, tables: Tables, starts: Shares) -> Bool
   opaque
 
   search = Search(graph)
-  are_valid(graph, search, tables.cuts())
-    and Tables.of(graph, search, tables.cuts()) is some(made)
+  are_valid_cut_flags(graph, search, tables.cut_flags())
+    and Tables.of(graph, search, tables.cut_flags()) is some(made)
     and identical(made.forks, tables.forks)
     and identical(made.ranks, tables.ranks)
     and made.is_sound(graph)
     and made.covers(graph)
     and number_starts(graph, made) is some((made_starts, _))
     and identical(made_starts, starts)
-    and starts.total == route_total(graph, search, tables.cuts())
+    and starts.total == route_total(graph, search, tables.cut_flags())
 }
 
 spec fn Numbering.has_shares_of(self, other: Numbering) -> Bool {
   identical(@graph, other.graph)
-    and @cuts() == other.cuts()
+    and @cut_flags() == other.cut_flags()
     and identical(@tables.forks, other.tables.forks)
     and identical(@tables.ranks, other.tables.ranks)
     and identical(@starts, other.starts)
@@ -49,7 +49,7 @@ proof fn ways_agree(a: Numbering, b: Numbering, node: Int, edges: [Int]) {
 }
 
 pub proof fn cuts_decide_numbers(a: Numbering, b: Numbering, number: Int) {
-  require identical(a.graph, b.graph) and a.cuts() == b.cuts()
+  require identical(a.graph, b.graph) and a.cut_flags() == b.cut_flags()
   claim a.route_count() == b.route_count() and a.decode(number) == b.decode(number)
 
   // The route has the same number in b, where no other route has that number.
@@ -60,7 +60,10 @@ pub proof fn cuts_decide_numbers(a: Numbering, b: Numbering, number: Int) {
 }
 
 pub proof fn cuts_decide_plain_increments(a: Numbering, b: Numbering) {
-  require identical(a.graph, b.graph) and a.cuts() == b.cuts() and a.is_plain() and b.is_plain()
+  require identical(a.graph, b.graph)
+    and a.cut_flags() == b.cut_flags()
+    and a.is_plain()
+    and b.is_plain()
   claim identical(a, b)
 
   prove every edge, step in a.tables.steps { step == b.tables.steps[edge] } by {
@@ -72,6 +75,6 @@ pub proof fn cuts_decide_plain_increments(a: Numbering, b: Numbering) {
 pub proof fn cut_edges_name_cuts(numbering: Numbering) {
   spec graph = numbering.graph
 
-  claim given_cuts(graph, numbering.cut_edges()) == numbering.cuts()
-  claim route_total(graph, Search(graph), numbering.cuts()) == numbering.route_count()
+  claim required_cut_flags(graph, numbering.cut_edges()) == numbering.cut_flags()
+  claim route_total(graph, Search(graph), numbering.cut_flags()) == numbering.route_count()
 }

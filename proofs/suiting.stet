@@ -5,7 +5,7 @@ part of numbering
 // The search found just the numbered nodes, and an uncut edge's target comes before its source.
 spec fn Tables.is_in_order(self, graph: FlowGraph, search: Search) -> Bool {
   (every node in 0..graph.node_count { @is_numbered(node) == (search.rank(node) >= 0) })
-    and are_valid(graph, search, @cuts())
+    and are_valid_cut_flags(graph, search, @cut_flags())
 }
 
 proof fn order_agrees(numbering: Numbering) {
@@ -73,6 +73,6 @@ spec fn Tables.is_shifted_from(self, graph: FlowGraph, before: Tables, shifts: [
 proof fn shifting_keeps_shares(graph: FlowGraph, before: Tables, after: Tables, starts: Shares) {
   require come_from_cuts(graph, before, starts)
   require identical(after.forks, before.forks) and identical(after.ranks, before.ranks)
-  require after.cuts() == before.cuts()
+  require after.cut_flags() == before.cut_flags()
   claim come_from_cuts(graph, after, starts)
 }
