@@ -40,8 +40,9 @@ type Tables {
   steps: List<Step>,
   // For each node, how many were numbered before it.
   ranks: ProofOnly<List<Int>>,
-  // For each node, how much higher a run's sum is there than with plain increments.
-  shifts: ProofOnly<List<Int>>,
+  // For each node, how far it's been shifted in all. That's how much higher a run's sum is there
+  // than with plain increments.
+  total_shifts: ProofOnly<List<Int>>,
 }
 
 pub type Numbering {
@@ -52,7 +53,7 @@ pub type Numbering {
 }
   claim @tables.is_sound(@graph)
   claim are_starts_sound(@graph, @tables, @starts, @start_values)
-  claim @start_values[@graph.entry] == @tables.shift(@graph.entry)
+  claim @start_values[@graph.entry] == @tables.total_shift(@graph.entry)
   claim @tables.covers(@graph) and @tables.has_starts(@graph, @start_values)
   claim come_from_cuts(@graph, @tables, @starts)
 
@@ -122,7 +123,7 @@ pub fn Numbering.fitted(
 ) -> Numbering fails NoSuchEdge | TrafficError | TooManyRoutes {
   spec required_flags = required_cut_flags(old graph, cuts)
   spec fits = route_total(old graph, Search(old graph), required_flags) <= max_routes
-  spec has_room = max_routes >= (old graph).edges.size + (old graph).is_exit.count_of(true)
+  spec is_limit_ample = max_routes >= (old graph).edges.size + (old graph).is_exit.count_of(true)
 
   claim if not are_edges_of(old graph, cuts) {
     fails NoSuchEdge { .. }
@@ -130,7 +131,7 @@ pub fn Numbering.fitted(
     fails TrafficError
   } else if fits {
     succeeds and result.has_cut_flags(required_flags)
-  } else if has_room {
+  } else if is_limit_ample {
     succeeds
   } else {
     succeeds or fails TooManyRoutes { limit: max_routes }
@@ -201,7 +202,7 @@ fn Tables.of(graph: FlowGraph, search: Search, is_cut: [Bool]) -> Tables? {
   claim if result is some(tables) {
     tables.is_sound(graph)
       and tables.is_plain()
-      and tables.follows(graph, search, is_cut, search.order.size)
+      and tables.is_numbered_up_to(graph, search, is_cut, search.order.size)
       and tables.has_true_counts(graph, search, is_cut)
   }
 
@@ -213,12 +214,12 @@ fn Tables.of(graph: FlowGraph, search: Search, is_cut: [Bool]) -> Tables? {
     forks: List.filled(graph.node_count, none),
     steps: List.filled(graph.edges.size, Step {}),
     ranks: proof_only(List.filled(graph.node_count, 0)),
-    shifts: proof_only(List.filled(graph.node_count, 0)),
+    total_shifts: proof_only(List.filled(graph.node_count, 0)),
   }
 
   for rank, node in search.order {
     invariant tables.is_sound(graph) and tables.is_plain() and tables.ranks_are_below(rank)
-    invariant tables.follows(graph, search, is_cut, rank)
+    invariant tables.is_numbered_up_to(graph, search, is_cut, rank)
       and tables.has_true_counts(graph, search, is_cut)
 
     proof next_count_is_true(graph, search, is_cut, tables, rank)

@@ -77,7 +77,7 @@ pub fn live_runs_decode(numbers: Numbering, run: [Int]) -> Bool {
     invariant node
       == if at == 0 { numbers.graph.entry } else { numbers.graph.edges[run[at - 1]].to }
     invariant numbers.is_under_way(route, node) and route.edges.size <= at
-    invariant sum == numbers.number_of(route) and numbers.has_room(sum, node)
+    invariant sum == numbers.number_of(route) and numbers.is_safe_sum(sum, node)
 
     proof numbering.may_end(numbers, route, node, [edge])
     proof numbering.sum_stays_in_range(numbers, sum, node, edge)

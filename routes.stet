@@ -54,7 +54,7 @@ pub fn Numbering.encode(self, route: Route) -> Int fails RouteError {
     invariant sum == (@start_value(route.start) else 0) + @sum_of(route.edges[..at])
     invariant @is_route(route)
       == if is_over { at == route.edges.size } else { @is_way_on(node, route.edges[at..]) }
-    invariant if is_over { 0 <= sum < @route_count() } else { @has_room(sum, node) }
+    invariant if is_over { 0 <= sum < @route_count() } else { @is_safe_sum(sum, node) }
 
     if is_over or not @graph.leaves(edge, node) { fail :bad_step(at) }
     proof sum_stays_in_range(self, sum, node, edge)
@@ -90,16 +90,16 @@ fn Numbering.edges_from(self, start: Int, number: Int) -> List<Int> {
   var edges = List<Int>(), node = start, left = number
   loop {
     invariant 0 <= left < @tables.count_from(node)
-    invariant @number_from(start, edges) - @tables.shift(node) + left == number
+    invariant @number_from(start, edges) - @tables.total_shift(node) + left == number
     invariant @goes_to(start, edges, node)
     decreases @tables.ranks[node]
 
     fork = @tables.fork(node)
-    proof joins(self, start, edges, node, [])
+    proof way_goes_on(self, start, edges, node, [])
     if left < fork.reserved { return edges }
 
     share = fork.find(left)
-    proof joins(self, start, edges, node, [share.owner])
+    proof way_goes_on(self, start, edges, node, [share.owner])
     edges.push(share.owner)
     if @is_cut(share.owner) { return edges }
 
@@ -176,14 +176,14 @@ pub fn Numbering.encode_run(self, run: [Int]) -> List<Int> fails RouteError {
     invariant 0 <= begin <= at and @is_cut_into(run, begin, numbers)
     invariant every done in begin..at { not @ends_route(run[done]) }
     invariant numbers.size == run[..at].count(done => @ends_route(done))
-    invariant @has_room(sum, node)
+    invariant @is_safe_sum(sum, node)
 
     // The current route has come this far without a cut edge, and the sum is its own.
     invariant @goes_to(@node_after(run, begin), run[begin..at], node)
     invariant @start_value(@node_after(run, begin)) is some(value)
       and sum == value + @sum_of(run[begin..at])
 
-    proof joins(self, @node_after(run, begin), run[begin..at], node, [edge])
+    proof way_goes_on(self, @node_after(run, begin), run[begin..at], node, [edge])
     if not @graph.leaves(edge, node) { fail :bad_step(at) }
     proof sum_stays_in_range(self, sum, node, edge)
     if @follow(edit sum, edge) is some(number) {
@@ -195,7 +195,7 @@ pub fn Numbering.encode_run(self, run: [Int]) -> List<Int> fails RouteError {
   }
 
   if not @graph.is_exit[node] { fail :unfinished }
-  proof joins(self, @node_after(run, begin), run[begin..], node, [])
+  proof way_goes_on(self, @node_after(run, begin), run[begin..], node, [])
   numbers.push(sum)
   numbers
 }

@@ -42,10 +42,10 @@ pub fn Numbering.suited_to(take self, traffic: [Int]) -> Numbering fails Traffic
     finds_all(@graph, search, ends.from)
   }
 
-  shifts = @tables.shifts_for(@graph, search, traffic)
+  extra_shifts = @tables.extra_shifts_for(@graph, search, traffic)
   Numbering { graph, tables, starts, start_values } = take self
-  values = shifted_values(start_values, shifts)
-  shifted = tables.shifted(graph, shifts)
+  values = shifted_values(start_values, extra_shifts)
+  shifted = tables.shifted(graph, extra_shifts)
   proof shifting_keeps_shares(graph, before.tables, shifted, starts)
   Numbering { graph, tables: shifted, starts, start_values: values }
 }
@@ -59,66 +59,70 @@ pub spec fn is_busiest(graph: FlowGraph, traffic: [Int], edge: Int) -> Bool {
   }
 }
 
-// How far to shift each node, so that nothing is left on its busiest edge.
-fn Tables.shifts_for(self, graph: FlowGraph, search: Search, traffic: [Int]) -> List<Int> {
+// How much further to shift each node, so that nothing is left on its busiest edge. It may be
+// negative, if an earlier call has shifted the node.
+fn Tables.extra_shifts_for(self, graph: FlowGraph, search: Search, traffic: [Int]) -> List<Int> {
   proved require @is_sound(graph) and search.is_of(graph) and traffic.size == graph.edges.size
   proved require @is_in_order(graph, search)
   claim @can_shift(graph, result)
   claim @frees_busiest(graph, search, traffic, result, search.order.size)
   claim never panics
 
-  var shifts = List.filled(graph.node_count, 0)
+  var extra_shifts = List.filled(graph.node_count, 0)
   for rank, node in search.order {
-    invariant @can_shift(graph, shifts) and @frees_busiest(graph, search, traffic, shifts, rank)
+    invariant @can_shift(graph, extra_shifts)
+      and @frees_busiest(graph, search, traffic, extra_shifts, rank)
 
     if graph.is_exit[node] { continue }
     busiest = search.leaving[node].max_by(edge => traffic[edge]) else continue
-    proof shift_has_room(self, graph, shifts, busiest)
+    proof shift_is_in_range(self, graph, extra_shifts, busiest)
 
-    // In postorder, the target of an uncut edge already has its shift.
-    shifts[node] = @steps[busiest].carrying(shifts[graph.edges[busiest].to])
+    // In postorder, the target of an uncut edge already has its extra shift.
+    extra_shifts[node] = @steps[busiest].carrying(extra_shifts[graph.edges[busiest].to])
   }
 
-  shifts
+  extra_shifts
 }
 
-// The increment, once the edge's target has been shifted this far.
-fn Step.carrying(self, shift: Int) -> Int {
-  if @is_cut { @increment } else { @increment + shift }
+// The increment, once the edge's target has been shifted this much further.
+fn Step.carrying(self, extra_shift: Int) -> Int {
+  if @is_cut { @increment } else { @increment + extra_shift }
 }
 
-fn Tables.shifted(take self, graph: FlowGraph, shifts: [Int]) -> Tables {
-  proved require @is_sound(graph) and @can_shift(graph, shifts)
-  claim result.is_shifted_from(graph, old self, shifts)
+fn Tables.shifted(take self, graph: FlowGraph, extra_shifts: [Int]) -> Tables {
+  proved require @is_sound(graph) and @can_shift(graph, extra_shifts)
+  claim result.is_shifted_from(graph, old self, extra_shifts)
   claim never panics
 
   spec before = self
   var steps = take @steps
   for edge, ends in graph.edges {
     if @forks[ends.from] is none { continue }  // The entry doesn't lead here, so it stays 0.
-    steps[edge].increment = steps[edge].carrying(shifts[ends.to]) - shifts[ends.from]
+    steps[edge].increment = steps[edge].carrying(extra_shifts[ends.to]) - extra_shifts[ends.from]
   }
 
   Tables {
     forks: @forks,
     steps,
     ranks: @ranks,
-    shifts: proof_only(range_list(0, shifts.size).map(node => before.shift(node) + shifts[node])),
+    total_shifts: proof_only(
+      range_list(0, extra_shifts.size).map(node => before.total_shift(node) + extra_shifts[node])
+    ),
   }
 }
 
-fn shifted_values(values: [Int?], shifts: [Int]) -> List<Int?> {
-  proved require values.size == shifts.size
+fn shifted_values(values: [Int?], extra_shifts: [Int]) -> List<Int?> {
+  proved require values.size == extra_shifts.size
   proved require every node, value in values {
-    if value is some(sum) { 0 <= sum + shifts[node] <= Int.max_value() }
+    if value is some(sum) { 0 <= sum + extra_shifts[node] <= Int.max_value() }
   }
 
-  claim result.size == shifts.size
+  claim result.size == extra_shifts.size
   claim every node, value in values {
-    if value is some(sum) { result[node] == sum + shifts[node] } else { result[node] is none }
+    if value is some(sum) { result[node] == sum + extra_shifts[node] } else { result[node] is none }
   }
 
   claim never panics
 
-  List.filled_by(values.size, node => values[node].map(value => value + shifts[node]))
+  List.filled_by(values.size, node => values[node].map(value => value + extra_shifts[node]))
 }

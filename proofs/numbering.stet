@@ -17,10 +17,10 @@ spec fn Tables.ranks_are_below(self, limit: Int) -> Bool {
   }
 }
 
-spec fn Tables.shift(self, node: Int) -> Int { @shifts.get(node) else 0 }
+spec fn Tables.total_shift(self, node: Int) -> Int { @total_shifts.get(node) else 0 }
 
 spec fn Tables.is_plain(self) -> Bool {
-  every shift in @shifts { shift == 0 }
+  every shift in @total_shifts { shift == 0 }
 }
 
 // Whether the increments are as they were first made, and haven't been shifted to suit traffic.
@@ -30,7 +30,7 @@ pub spec fn Numbering.is_plain(self) -> Bool { @tables.is_plain() }
 spec fn Tables.share_start(self, graph: FlowGraph, edge: Int) -> Int {
   ends = graph.edges.get(edge) else return 0
   step = @steps.get(edge) else return 0
-  step.increment + @shift(ends.from) - if step.is_cut { 0 } else { @shift(ends.to) }
+  step.increment + @total_shift(ends.from) - if step.is_cut { 0 } else { @total_shift(ends.to) }
 }
 
 // The share begins where its edge's increment says, and has a number for each route that takes that
@@ -50,7 +50,7 @@ spec fn Tables.is_edge_share(self, graph: FlowGraph, share: Share) -> Bool {
 // A node's fork has a number for stopping there if it's an exit, and a share for each of its edges.
 // Those that aren't cut lead to nodes that were numbered earlier.
 spec fn Tables.is_sound_at(self, graph: FlowGraph, node: Int) -> Bool {
-  require @fits(graph) and 0 <= node < graph.node_count
+  require @is_sized_for(graph) and 0 <= node < graph.node_count
 
   fork = @forks[node] else return true
   fork.reserved == (if graph.is_exit[node] { 1 } else { 0 })
@@ -67,28 +67,34 @@ spec fn Tables.is_sound_at(self, graph: FlowGraph, node: Int) -> Bool {
     }
 }
 
-spec fn Tables.fits(self, graph: FlowGraph) -> Bool {
+spec fn Tables.is_sized_for(self, graph: FlowGraph) -> Bool {
   @forks.size == graph.node_count
     and @ranks.size == graph.node_count
-    and @shifts.size == graph.node_count
+    and @total_shifts.size == graph.node_count
     and @steps.size == graph.edges.size
 }
 
 spec fn Tables.is_sound(self, graph: FlowGraph) -> Bool {
-  @fits(graph)
+  @is_sized_for(graph)
     and (every node in 0..graph.node_count { @is_sound_at(graph, node) })
-    and every node, shift in @shifts { @allows_shift(graph, node, shift) }
+    and every node, shift in @total_shifts { @allows_total_shift(graph, node, shift) }
 }
 
 // An exit is never shifted, and no node is shifted further than it has routes.
-spec fn Tables.allows_shift(self, graph: FlowGraph, node: Int, shift: Int) -> Bool {
+spec fn Tables.allows_total_shift(self, graph: FlowGraph, node: Int, shift: Int) -> Bool {
   0 <= shift <= if graph.is_exit.get(node) == true { 0 } else { @count_from(node) }
 }
 
 // Just the search's first `count` nodes are numbered. Their edges are cut as `is_cut` says, and the
 // other nodes' edges are untouched.
-spec fn Tables.follows(self, graph: FlowGraph, search: Search, is_cut: [Bool], count: Int) -> Bool {
-  @fits(graph)
+spec fn Tables.is_numbered_up_to(
+  self,
+  graph: FlowGraph,
+  search: Search,
+  is_cut: [Bool],
+  count: Int,
+) -> Bool {
+  @is_sized_for(graph)
     and is_cut.size == graph.edges.size
     and search.ranks.size == graph.node_count
     and (every node, rank in search.ranks { @is_numbered(node) == (0 <= rank < count) })
@@ -103,7 +109,7 @@ spec fn Tables.follows(self, graph: FlowGraph, search: Search, is_cut: [Bool], c
 
 // Just the nodes that the entry leads to are numbered, and only their edges may be cut.
 spec fn Tables.covers(self, graph: FlowGraph) -> Bool {
-  @fits(graph)
+  @is_sized_for(graph)
     and @is_numbered(graph.entry)
     and (every node in 0..graph.node_count {
       if @is_numbered(node) { graph.leads_to(graph.entry, node) }
@@ -133,7 +139,7 @@ spec fn are_starts_sound(graph: FlowGraph, tables: Tables, starts: Shares, value
       tables.is_numbered(share.owner)
         and share.size == tables.count_from(share.owner)
         and share.owner < values.size
-        and values[share.owner] == share.first + tables.shift(share.owner)
+        and values[share.owner] == share.first + tables.total_shift(share.owner)
     })
     and every node, value in values {
       if value is not none {
@@ -160,14 +166,14 @@ spec fn Numbering.goes_to(self, from: Int, edges: [Int], to: Int) -> Bool {
 }
 
 // However a route goes on from this node, adding its increments to the sum gives a route's number.
-internal spec fn Numbering.has_room(self, sum: Int, node: Int) -> Bool {
+internal spec fn Numbering.is_safe_sum(self, sum: Int, node: Int) -> Bool {
   @tables.is_numbered(node)
-    and 0 <= sum - @tables.shift(node) <= @route_count() - @tables.count_from(node)
+    and 0 <= sum - @tables.total_shift(node) <= @route_count() - @tables.count_from(node)
 }
 
 // Adding an edge's increment leaves the sum between 0 and the count, even on the way to a dead end.
 pub proof fn sum_stays_in_range(numbering: Numbering, sum: Int, node: Int, edge: Int) {
-  require numbering.has_room(sum, node) and numbering.graph.leaves(edge, node)
+  require numbering.is_safe_sum(sum, node) and numbering.graph.leaves(edge, node)
   claim 0 <= sum + numbering.increment(edge) <= numbering.route_count()
 }
 
@@ -181,16 +187,16 @@ pub proof fn may_end(numbering: Numbering, route: Route, node: Int, rest: [Int])
   require numbering.is_under_way(route, node)
   claim numbering.is_way_on(route.start, route.edges + rest) == numbering.is_way_on(node, rest)
 
-  joins(numbering, route.start, route.edges, node, rest)
+  way_goes_on(numbering, route.start, route.edges, node, rest)
 }
 
 // Edges that lead to a node, with none cut, can be followed by any way on from there.
-proof fn joins(numbering: Numbering, start: Int, edges: [Int], node: Int, rest: [Int]) {
+proof fn way_goes_on(numbering: Numbering, start: Int, edges: [Int], node: Int, rest: [Int]) {
   require numbering.goes_to(start, edges, node)
   claim numbering.is_way_on(start, edges + rest) == numbering.is_way_on(node, rest)
 
   if edges.last() is some(edge) {
-    joins(
+    way_goes_on(
       numbering,
       start,
       edges[..edges.size - 1],
@@ -202,7 +208,7 @@ proof fn joins(numbering: Numbering, start: Int, edges: [Int], node: Int, rest: 
 
 // The number that a way on from a node has, among that node's own.
 spec fn Numbering.number_from(self, node: Int, edges: [Int]) -> Int {
-  @tables.shift(node) + @sum_of(edges)
+  @tables.total_shift(node) + @sum_of(edges)
 }
 
 // The increments along a way on from a node add up to one of that node's numbers, less its shift.

@@ -34,7 +34,7 @@ proof fn next_count_is_true(
   require search.is_of(graph)
     and are_valid_cut_flags(graph, search, is_cut)
     and 0 <= rank < search.order.size
-  require tables.follows(graph, search, is_cut, rank)
+  require tables.is_numbered_up_to(graph, search, is_cut, rank)
     and tables.has_true_counts(graph, search, is_cut)
 
   spec node = search.order[rank]
@@ -84,6 +84,6 @@ proof fn started_among_all(graph: FlowGraph, tables: Tables, values: [Int?]) {
 proof fn totals_agree(graph: FlowGraph, search: Search, is_cut: [Bool], tables: Tables) {
   require search.is_of(graph) and are_valid_cut_flags(graph, search, is_cut)
   require tables.has_true_counts(graph, search, is_cut)
-  require tables.follows(graph, search, is_cut, search.order.size)
+  require tables.is_numbered_up_to(graph, search, is_cut, search.order.size)
   claim tables.count_all(graph) == route_total(graph, search, is_cut)
 }
