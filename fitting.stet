@@ -19,10 +19,7 @@ import ./flow { FlowGraph }
 import ./layout { Layout }
 import ./search { Search }
 import ./walls { Walls }
-
-// The weight of an edge with no traffic. Any count is allowed on an edge with some traffic before
-// two routes are allowed on one with none.
-const least_weight = F64(2).powi(-64)
+import ./weights { Weights }
 
 // Every allowance is below 1 at the least scale, and above any Int at the greatest.
 const least_scale = F64(2).powi(-64)
@@ -30,21 +27,6 @@ const greatest_scale = F64(2).powi(128)
 
 // This many steps bring those two within a quarter of a percent of each other.
 const bisection_steps = 16
-
-// An edge with up to this many times another's traffic is about as quiet.
-const similar_traffic = 8.0
-
-type Weights {
-  edges: List<F64>,
-  // For each join, the weight of the lightest edge into it, and so of any wall above it.
-  nodes: List<F64>,
-  // A wall stops the edges that weigh up to this many times as much as it does.
-  wall_strength: F64,
-}
-
-spec fn Weights.are_of(self, graph: FlowGraph) -> Bool {
-  @edges.size == graph.edges.size and @nodes.size == graph.node_count
-}
 
 // The given cuts and some more, or none if no scale was found to fit.
 pub fn add_cuts(
@@ -64,9 +46,9 @@ pub fn add_cuts(
 
   layout = Layout(graph, search, must_cut)
   even =
-    try cuts_by_weight(graph, search, must_cut, layout, even_weights(graph, layout), max_routes)
+    try cuts_by_weight(graph, search, must_cut, layout, Weights.even(graph, layout), max_routes)
   amounts = traffic else return even
-  weights = traffic_weights(graph, search, amounts)
+  weights = Weights.by_traffic(graph, search, amounts)
   at_joins = weights.only_at_joins(graph, layout)
   quiet = cuts_by_weight(graph, search, must_cut, layout, weights, max_routes)
     else cuts_by_weight(graph, search, must_cut, layout, at_joins, max_routes)
@@ -119,51 +101,6 @@ fn cuts_by_weight(
   best
 }
 
-// The edges into a join share a weight of 1. So they're cut together, and sooner where many join,
-// as they do after a wide switch. These weights aren't traffic, so any wall stops any edge.
-fn even_weights(graph: FlowGraph, layout: Layout) -> Weights {
-  proved require layout.arrivals.size == graph.node_count
-  claim result.are_of(graph)
-
-  nodes = layout.arrivals.map(count => 1.0 / count)
-  edges = graph.edges.map(edge => nodes[edge.to])
-  Weights { edges, nodes, wall_strength: F64.infinity() }.only_at_joins(graph, layout)
-}
-
-// The same weights, but any edge that doesn't lead into a join is too heavy to cut.
-fn Weights.only_at_joins(take self, graph: FlowGraph, layout: Layout) -> Weights {
-  proved require @are_of(graph) and layout.arrivals.size == graph.node_count
-  claim result.are_of(graph)
-
-  for edge, ends in graph.edges {
-    if not layout.is_join(ends.to) { @edges[edge] = F64.infinity() }
-  }
-
-  self
-}
-
-// An edge weighs its traffic, but those that are about as quiet as the quietest into their node
-// weigh the same as it, and so are cut with it. Cutting one way into a node only stops the count
-// from growing, so that the node before needs a cut too. Cutting them all starts the count again.
-fn traffic_weights(graph: FlowGraph, search: Search, traffic: [Int]) -> Weights {
-  proved require search.is_of(graph) and traffic.size == graph.edges.size
-  claim result.are_of(graph)
-
-  var quietest = List.filled(graph.node_count, Int.max_value())
-  for edge, ends in graph.edges {
-    if search.is_found[ends.from] { quietest[ends.to] = min(quietest[ends.to], traffic[edge]) }
-  }
-
-  edges = List.filled_by(traffic.size, edge => {
-    own = F64(traffic[edge])
-    least = F64(quietest[graph.edges[edge].to])
-    least_weight + if own <= similar_traffic * least { least } else { own }
-  })
-
-  nodes = quietest.map(least => least_weight + F64(least))
-  Weights { edges, nodes, wall_strength: similar_traffic }
-}
-
 // The cuts that this scale calls for, or none if they leave too many routes.
 fn cuts_at_scale(
   graph: FlowGraph,
@@ -191,14 +128,16 @@ fn cuts_at_scale(
     var count = if graph.is_exit[node] { 1 } else { 0 }
     for edge in search.leaving[node] {
       to = graph.edges[edge].to
-      weight = weights.edges[edge]
-      allowance = weight * scale
+      if weights.edges[edge] is some(weight) {
+        allowance = weight * scale
 
-      // An edge that leads to few routes may cross a wall, as one into a loop's body often does.
-      is_stopped = exceeds(counts[to], allowance.sqrt())
-        and walls.heaviest_down_to(layout.levels[to]) is some(wall)
-        and weight <= weights.wall_strength * wall
-      if is_stopped or exceeds(counts[to], allowance) { is_cut[edge] = true }
+        // An edge that leads to few routes may cross a wall, as one into a loop's body often does.
+        is_stopped = exceeds(counts[to], allowance.sqrt())
+          and walls.heaviest_down_to(layout.levels[to]) is some(wall)
+          and weights.wall_rule.can_stop(wall, weight)
+        if is_stopped or exceeds(counts[to], allowance) { is_cut[edge] = true }
+      }
+
       if is_cut[edge] { is_start[to] = true }
       count = try count.checked_add(if is_cut[edge] { 1 } else { counts[to] })
     }

@@ -2,6 +2,7 @@ import random
 import ./cuts { flag_required_cuts }
 import ./numbering { Numbering }
 import ./samples { random_edges, random_graph, random_traffic }
+import ./weights { WallRule }
 
 // These two are why a fitted numbering never needs its last resort of cutting every edge.
 test "a scale fits just when the numbering with its is_cut would" (seed: u32) {
@@ -10,8 +11,9 @@ test "a scale fits just when the numbering with its is_cut would" (seed: u32) {
   search = Search(graph)
   must_cut = flag_required_cuts(graph, search, random_edges(edit rng, graph).first_items(3))
   layout = Layout(graph, search, must_cut)
-  edges = graph.edges.map(_ => rng.float())
-  weights = Weights { edges, nodes: graph.is_exit.map(_ => rng.float()), wall_strength: 2.0 }
+  edges = graph.edges.map(_ => some(rng.float()))
+  wall_rule = each(WallRule.all)
+  weights = Weights { edges, nodes: graph.is_exit.map(_ => rng.float()), wall_rule }
   scale = F64(rng.below(50))
   is_cut = cuts_at_scale(graph, search, must_cut, layout, weights, scale, Int.max_value())
     else panic("it fits")
@@ -29,7 +31,7 @@ test "some scale fits a limit of the edges plus the exits" (seed: u32) {
   traffic = random_traffic(edit rng, graph)
   must_cut = flag_required_cuts(graph, search, [])
   layout = Layout(graph, search, must_cut)
-  for weights in [even_weights(graph, layout), traffic_weights(graph, search, traffic)] {
+  for weights in [Weights.even(graph, layout), Weights.by_traffic(graph, search, traffic)] {
     expect cuts_by_weight(graph, search, must_cut, layout, weights, limit) is not none
   }
 }

@@ -9,7 +9,7 @@ import ./search { Search }
 
 pub type Layout {
   // For each node, how many edges lead into it.
-  pub readonly arrivals: List<F64>,
+  pub readonly arrivals: List<Int>,
   pub readonly levels: List<F64>,
   // The nodes that the entry leads to, lowest first. An edge that isn't cut leads to an earlier
   // one.
@@ -27,13 +27,13 @@ pub fn Layout.new(graph: FlowGraph, search: Search, must_cut: [Bool]) -> Layout 
   claim result.is_of(graph, search)
   claim never panics
 
-  var arrivals = List.filled(graph.node_count, 0.0)
+  var arrivals = List.filled(graph.node_count, 0)
   var levels = List.filled(graph.node_count, -F64.infinity())
   for node in search.order {
     if graph.is_exit[node] { levels[node] = 0.0 }
     for edge in search.leaving[node] {
       to = graph.edges[edge].to
-      arrivals[to] += 1.0
+      arrivals[to] += 1
       levels[node] = log_of_sum(levels[node], if must_cut[edge] { 0.0 } else { levels[to] })
     }
   }
@@ -42,7 +42,7 @@ pub fn Layout.new(graph: FlowGraph, search: Search, must_cut: [Bool]) -> Layout 
   for node in reverse search.order {
     for edge in search.leaving[node] {
       to = graph.edges[edge].to
-      if arrivals[to] == 1.0 and not must_cut[edge] { levels[to] = levels[node] }
+      if arrivals[to] == 1 and not must_cut[edge] { levels[to] = levels[node] }
     }
   }
 
@@ -54,7 +54,7 @@ pub fn Layout.new(graph: FlowGraph, search: Search, must_cut: [Bool]) -> Layout 
 pub fn Layout.is_join(self, node: Int) -> Bool {
   require 0 <= node < @arrivals.size
 
-  @arrivals[node] > 1.0
+  @arrivals[node] > 1
 }
 
 // The logarithm of a sum, given those of its terms, which may be far too large for a float. It's
