@@ -5,12 +5,8 @@
 // cuts and more routes, so this looks for the largest that fits.
 //
 // Those cuts don't start the count again if other edges go round them, as when a stage can be
-// skipped. So a wall goes up above a join whose edges are cut, and edges that cross it are cut too.
-//
-// A join is a node that several edges lead into. Cutting all the ways into one never adds to the
-// routes, if several go on from it. Other cuts may, as in a tree, and then a scale can also have
-// too many routes by being too small, and mislead the search. So a refusal only comes of cuts at
-// joins.
+// skipped. So when the ways into a join are cut, a wall goes up above it, and edges that cross the
+// wall are cut too. A join is a node that several edges lead into.
 //
 // Edges that the entry doesn't lead to must have no say in any of this.
 
@@ -28,7 +24,23 @@ const greatest_scale = F64(2).powi(128)
 // This many steps bring those two within a quarter of a percent of each other.
 const bisection_steps = 16
 
-// The given cuts and some more, or none if no scale was found to fit.
+// What stays the same while fitting tries one set of cuts after another.
+type Fitter {
+  graph: read FlowGraph,
+  search: read Search,
+  must_cut: [Bool],
+  layout: Layout,
+  max_routes: Int,
+}
+  claim @search.is_of(@graph) and are_valid_cut_flags(@graph, @search, @must_cut)
+  claim @layout.is_of(@graph, @search)
+
+// A numbering may have these cut flags, and they keep the cuts that fitting began with.
+spec fn Fitter.allows(self, is_cut: [Bool]) -> Bool {
+  are_valid_cut_flags(@graph, @search, is_cut) and keeps_every_cut(is_cut, @must_cut)
+}
+
+// Flags the edges that must be cut and some more, or returns none if no scale was found to fit.
 pub fn add_cuts(
   graph: FlowGraph,
   search: Search,
@@ -45,13 +57,21 @@ pub fn add_cuts(
   claim never panics
 
   layout = Layout(graph, search, must_cut)
-  even =
-    try cuts_by_weight(graph, search, must_cut, layout, Weights.even(graph, layout), max_routes)
+  fitter = Fitter { graph, search, must_cut, layout, max_routes }
+
+  // The first attempt ignores the traffic, and only cuts at joins. Cutting all the ways into a join
+  // never adds routes, if several go on from it. So a small scale is never too small, and finding
+  // none that fits is a fair reason to refuse. If one does fit, the later attempts are only a
+  // search for quieter cuts, and these are there to fall back on.
+  even = try fitter.cut_by(Weights.even(graph, fitter.layout))
   amounts = traffic else return even
+
+  // The second may cut any edge, so that it can find the quietest.
   weights = Weights.by_traffic(graph, search, amounts)
-  at_joins = weights.only_at_joins(graph, layout)
-  quiet = cuts_by_weight(graph, search, must_cut, layout, weights, max_routes)
-    else cuts_by_weight(graph, search, must_cut, layout, at_joins, max_routes)
+  quiet = fitter.cut_by(weights)
+    // But a cut that isn't at a join may add routes, as in a tree. A scale can then fail by being
+    // too small, which leads the bisection away from those that fit. So the third keeps to joins.
+    else fitter.cut_by(weights.only_at_joins(graph, fitter.layout))
     else return even
 
   // Many quiet cuts can carry more than a few busy ones.
@@ -70,27 +90,16 @@ fn traffic_on(is_cut: [Bool], traffic: [Int]) -> i128 {
   total
 }
 
-// The cuts of the largest scale that was found to fit.
-fn cuts_by_weight(
-  graph: FlowGraph,
-  search: Search,
-  must_cut: [Bool],
-  layout: Layout,
-  weights: Weights,
-  max_routes: Int,
-) -> List<Bool>? {
-  proved require search.is_of(graph) and are_valid_cut_flags(graph, search, must_cut)
-  proved require layout.is_of(graph, search) and weights.are_of(graph)
-  claim if result is some(is_cut) {
-    are_valid_cut_flags(graph, search, is_cut) and keeps_every_cut(is_cut, must_cut)
-  }
-
+// The cut flags of the largest scale that was found to fit.
+fn Fitter.cut_by(self, weights: Weights) -> List<Bool>? {
+  proved require weights.are_of(@graph)
+  claim if result is some(is_cut) { @allows(is_cut) }
   claim never panics
 
   var low = least_scale, high = greatest_scale, best: List<Bool>? = none
   for _ in 0..bisection_steps {
     scale = (low * high).sqrt()
-    if cuts_at_scale(graph, search, must_cut, layout, weights, scale, max_routes) is some(is_cut) {
+    if @cut_at_scale(weights, scale) is some(is_cut) {
       best = is_cut
       low = scale
     } else {
@@ -101,60 +110,111 @@ fn cuts_by_weight(
   best
 }
 
-// The cuts that this scale calls for, or none if they leave too many routes.
-fn cuts_at_scale(
-  graph: FlowGraph,
-  search: Search,
-  must_cut: [Bool],
-  layout: Layout,
-  weights: Weights,
-  scale: F64,
-  max_routes: Int,
-) -> List<Bool>? {
-  proved require search.is_of(graph) and are_valid_cut_flags(graph, search, must_cut)
-  proved require layout.is_of(graph, search) and weights.are_of(graph)
-  claim if result is some(is_cut) {
-    are_valid_cut_flags(graph, search, is_cut) and keeps_every_cut(is_cut, must_cut)
-  }
-
+// The cut flags that this scale calls for, or none if they leave too many routes.
+fn Fitter.cut_at_scale(self, weights: Weights, scale: F64) -> List<Bool>? {
+  proved require weights.are_of(@graph)
+  claim if result is some(is_cut) { @allows(is_cut) }
   claim never panics
 
-  var is_cut = copy must_cut, counts = List.filled(graph.node_count, 0)
-  var is_start = List.filled(graph.node_count, false)
-  is_start[graph.entry] = true
-  var walls = Walls()
-  for node in layout.order {
-    walls.climb_to(layout.levels[node])
-    var count = if graph.is_exit[node] { 1 } else { 0 }
-    for edge in search.leaving[node] {
-      to = graph.edges[edge].to
-      if weights.edges[edge] is some(weight) {
-        allowance = weight * scale
-
-        // An edge that leads to few routes may cross a wall, as one into a loop's body often does.
-        is_stopped = exceeds(counts[to], allowance.sqrt())
-          and walls.heaviest_down_to(layout.levels[to]) is some(wall)
-          and weights.wall_rule.can_stop(wall, weight)
-        if is_stopped or exceeds(counts[to], allowance) { is_cut[edge] = true }
+  var is_cut = copy @must_cut, counts = RouteCounts(@graph), walls = Walls()
+  for node in @layout.order {
+    walls.climb_to(@layout.levels[node])
+    var count = if @graph.is_exit[node] { 1 } else { 0 }
+    for edge in @search.leaving[node] {
+      if not is_cut[edge] and @should_cut(edge, weights, scale, counts, walls) {
+        is_cut[edge] = true
       }
 
-      if is_cut[edge] { is_start[to] = true }
-      count = try count.checked_add(if is_cut[edge] { 1 } else { counts[to] })
+      count = try count.checked_add(counts.count_edge(@graph.edges[edge].to, is_cut[edge]))
     }
 
-    counts[node] = count
-    if layout.is_join(node) and exceeds(count, weights.nodes[node] * scale) {
-      walls.raise(weights.nodes[node])
-    }
+    counts.from_node[node] = count
+    if @needs_wall(node, weights, scale, count) { walls.raise(weights.nodes[node]) }
   }
 
-  var total = 0
-  for node, count in counts {
-    if is_start[node] { total = try total.checked_add(count) }
-  }
-
-  if total <= max_routes { is_cut } else { none }
+  total = try counts.total()
+  if total <= @max_routes { is_cut } else { none }
 }
+
+// Whether the edge leads to more routes than its allowance, or is stopped by a wall.
+fn Fitter.should_cut(
+  self,
+  edge: Int,
+  weights: Weights,
+  scale: F64,
+  counts: RouteCounts,
+  walls: Walls,
+) -> Bool {
+  proved require 0 <= edge < @graph.edges.size and weights.are_of(@graph) and counts.are_of(@graph)
+  claim never panics
+
+  weight = weights.edges[edge] else return false
+  allowance = weight * scale
+  to = @graph.edges[edge].to
+  count = counts.from_node[to]
+  if exceeds(count, allowance) { return true }
+
+  exceeds(count, bar_at_wall(allowance))
+    and walls.heaviest_down_to(@layout.levels[to]) is some(wall)
+    and weights.wall_rule.can_stop(wall, weight)
+}
+
+// Whether this is a join with so many routes that the lightest edge into it will be cut.
+fn Fitter.needs_wall(self, node: Int, weights: Weights, scale: F64, count: Int) -> Bool {
+  proved require 0 <= node < @graph.node_count and weights.are_of(@graph)
+  claim never panics
+
+  @layout.is_join(node) and exceeds(count, weights.nodes[node] * scale)
+}
+
+// How many routes an edge may lead to, and still cross a wall. One that leads to few isn't worth a
+// cut, as is often so on the way into a loop's body. But the count starts again from those routes,
+// and each branch multiplies it. So the square root is halfway to the allowance, and leaves room
+// for half as many branches before the next cut as a fresh start would.
+fn bar_at_wall(allowance: F64) -> F64 { allowance.sqrt() }
 
 // A cut edge takes a number itself, so it saves nothing unless several routes go on.
 fn exceeds(count: Int, allowance: F64) -> Bool { count > 1 and F64(count) > allowance }
+
+// The routes that one scale's cuts leave, as far as they've been counted.
+type RouteCounts {
+  // For each node, how many routes go on from it.
+  from_node: List<Int>,
+  is_start: List<Bool>,
+}
+
+spec fn RouteCounts.are_of(self, graph: FlowGraph) -> Bool {
+  @from_node.size == graph.node_count and @is_start.size == graph.node_count
+}
+
+fn RouteCounts.new(graph: FlowGraph) -> RouteCounts {
+  claim result.are_of(graph)
+
+  var is_start = List.filled(graph.node_count, false)
+  is_start[graph.entry] = true
+  RouteCounts { from_node: List.filled(graph.node_count, 0), is_start }
+}
+
+// Returns how many routes take an edge into this node. A cut edge has one, and makes its target a
+// start.
+fn RouteCounts.count_edge(edit self, to: Int, is_cut: Bool) -> Int {
+  proved require 0 <= to < @from_node.size and @is_start.size == @from_node.size
+  claim never panics
+
+  if not is_cut { return @from_node[to] }
+  @is_start[to] = true
+  1
+}
+
+// The routes of all the starts, or none if that overflows.
+fn RouteCounts.total(self) -> Int? {
+  proved require @is_start.size == @from_node.size
+  claim never panics
+
+  var total = 0
+  for node, count in @from_node {
+    if @is_start[node] { total = try total.checked_add(count) }
+  }
+
+  total
+}

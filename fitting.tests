@@ -11,16 +11,16 @@ test "a scale fits just when the numbering with its is_cut would" (seed: u32) {
   search = Search(graph)
   must_cut = flag_required_cuts(graph, search, random_edges(edit rng, graph).first_items(3))
   layout = Layout(graph, search, must_cut)
+  fitter = Fitter { graph, search, must_cut, layout, max_routes: Int.max_value() }
   edges = graph.edges.map(_ => some(rng.float()))
   wall_rule = each(WallRule.all)
   weights = Weights { edges, nodes: graph.is_exit.map(_ => rng.float()), wall_rule }
   scale = F64(rng.below(50))
-  is_cut = cuts_at_scale(graph, search, must_cut, layout, weights, scale, Int.max_value())
-    else panic("it fits")
+  is_cut = fitter.cut_at_scale(weights, scale) else panic("it fits")
   cuts = List.filled_by(is_cut.size, edge => edge).filter(edge => is_cut[edge])
   count = Numbering.with_cuts(graph, cuts).route_count()
-  expect cuts_at_scale(graph, search, must_cut, layout, weights, scale, count) == is_cut
-  expect cuts_at_scale(graph, search, must_cut, layout, weights, scale, count - 1) is none
+  expect Fitter { ..fitter, max_routes: count }.cut_at_scale(weights, scale) == is_cut
+  expect Fitter { ..fitter, max_routes: count - 1 }.cut_at_scale(weights, scale) is none
 }
 
 test "some scale fits a limit of the edges plus the exits" (seed: u32) {
@@ -31,7 +31,8 @@ test "some scale fits a limit of the edges plus the exits" (seed: u32) {
   traffic = random_traffic(edit rng, graph)
   must_cut = flag_required_cuts(graph, search, [])
   layout = Layout(graph, search, must_cut)
+  fitter = Fitter { graph, search, must_cut, layout, max_routes: limit }
   for weights in [Weights.even(graph, layout), Weights.by_traffic(graph, search, traffic)] {
-    expect cuts_by_weight(graph, search, must_cut, layout, weights, limit) is not none
+    expect fitter.cut_by(weights) is not none
   }
 }
