@@ -27,13 +27,12 @@ pub fn Layout.new(graph: FlowGraph, search: Search, must_cut: [Bool]) -> Layout 
   claim result.is_of(graph, search)
   claim never panics
 
-  var arrivals = List.filled(graph.node_count, 0)
+  arrivals = count_arrivals(graph, search)
   var levels = List.filled(graph.node_count, -F64.infinity())
   for node in search.order {
     if graph.is_exit[node] { levels[node] = 0.0 }
     for edge in search.leaving[node] {
       to = graph.edges[edge].to
-      arrivals[to] += 1
       levels[node] = log_of_sum(levels[node], if must_cut[edge] { 0.0 } else { levels[to] })
     }
   }
@@ -48,6 +47,21 @@ pub fn Layout.new(graph: FlowGraph, search: Search, must_cut: [Bool]) -> Layout 
 
   // The sort is stable, so each level stays in postorder.
   Layout { arrivals, order: search.order.sorted_by(node => levels[node]), levels }
+}
+
+fn count_arrivals(graph: FlowGraph, search: Search) -> List<Int> {
+  proved require search.is_of(graph)
+  claim result.size == graph.node_count
+  claim never panics
+
+  var arrivals = List.filled(graph.node_count, 0)
+  for edge, ends in graph.edges {
+    invariant every count in arrivals { count <= edge }
+
+    if search.is_found[ends.from] { arrivals[ends.to] += 1 }
+  }
+
+  arrivals
 }
 
 // Whether several edges lead into this node.
