@@ -1,7 +1,7 @@
 import random
 import ./cuts { flag_required_cuts }
 import ./numbering { Numbering }
-import ./samples { random_edges, random_graph, random_traffic }
+import ./samples { edges_plus_exits, indexes, random_edges, random_graph, random_traffic }
 import ./weights { WallRule }
 
 // These two are why a fitted numbering never needs its last resort of cutting every edge.
@@ -17,7 +17,7 @@ test "a scale fits just when the numbering with its is_cut would" (seed: u32) {
   weights = Weights { edges, nodes: graph.is_exit.map(_ => rng.float()), wall_rule }
   scale = F64(rng.below(50))
   is_cut = fitter.cut_at_scale(weights, scale) else panic("it fits")
-  cuts = List.filled_by(is_cut.size, edge => edge).filter(edge => is_cut[edge])
+  cuts = indexes(is_cut.size).filter(edge => is_cut[edge])
   count = Numbering.with_cuts(graph, cuts).route_count()
   expect Fitter { ..fitter, max_routes: count }.cut_at_scale(weights, scale) == is_cut
   expect Fitter { ..fitter, max_routes: count - 1 }.cut_at_scale(weights, scale) is none
@@ -27,7 +27,7 @@ test "some scale fits a limit of the edges plus the exits" (seed: u32) {
   var rng = random.new(seed)
   graph = random_graph(edit rng, 60, 240)
   search = Search(graph)
-  limit = graph.edges.size + graph.is_exit.count(is_exit => is_exit)
+  limit = edges_plus_exits(graph)
   traffic = random_traffic(edit rng, graph)
   must_cut = flag_required_cuts(graph, search, [])
   layout = Layout(graph, search, must_cut)

@@ -1,4 +1,4 @@
-import ./samples { choices, diamond, while_loop }
+import ./samples { choices, diamond, graph_with_most_routes, while_loop }
 
 fn Numbering.increments(self) -> List<Int> {
   List.filled_by(@graph.edges.size, edge => @increment(edge))
@@ -56,10 +56,8 @@ test "every graph has more routes than a negative limit, even one that has none"
 }
 
 test "2^63 - 1 routes are numbered, and one more is refused" {
-  // With an exit at every node there are 1 + 2 + 4 + … + 2^62 routes.
-  exits = List.filled_by(63, node => node)
-  expect Numbering(FlowGraph(63, choices(62), 0, exits)).route_count() == Int.max_value()
-  expect Numbering(FlowGraph(63, choices(62) + [(0, 62)], 0, exits)) fails TooManyRoutes { .. }
+  expect Numbering(graph_with_most_routes()).route_count() == Int.max_value()
+  expect Numbering(graph_with_most_routes(extra_edges: [(0, 62)])) fails TooManyRoutes { .. }
 }
 
 test "a count that would wrap round to a small one is refused" {

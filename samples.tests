@@ -1,7 +1,14 @@
-// Graphs for the tests of every module.
+// Graphs, runs and traffic for the tests of every module.
 
 import random
 import ./flow { FlowGraph }
+
+pub fn indexes(count: Int) -> List<Int> { List.filled_by(count, index => index) }
+
+// The limit on routes that fitting is promised to meet.
+pub fn edges_plus_exits(graph: FlowGraph) -> Int {
+  graph.edges.size + graph.is_exit.count(is_exit => is_exit)
+}
 
 // A choice of two ways from 0 to 3.
 pub fn diamond() -> FlowGraph { FlowGraph(4, [(0, 1), (0, 2), (1, 3), (2, 3)], 0, [3]) }
@@ -18,6 +25,12 @@ pub fn choices(length: Int) -> List<(Int, Int)> {
 
 // Edges 2i and 2i + 1 both lead from node i to the next, and the last node is the exit.
 pub fn row(length: Int) -> FlowGraph { FlowGraph(length + 1, choices(length), 0, [length]) }
+
+// A row with an exit at every node. Without extra edges, it has 1 + 2 + 4 + … + 2^62 routes, which
+// is the largest Int.
+pub fn graph_with_most_routes(extra_edges: [(Int, Int)] = []) -> FlowGraph {
+  FlowGraph(63, choices(62) + extra_edges, 0, indexes(63))
+}
 
 // One amount of traffic on each even edge of a row, and another on each odd one.
 pub fn row_traffic(length: Int, even: Int, odd: Int) -> List<Int> {
@@ -48,7 +61,7 @@ pub fn tree_and_row() -> FlowGraph {
 
 // The positions of the bits that are set among the lowest `count`.
 pub fn set_bits(mask: Int, count: Int) -> List<Int> {
-  List.filled_by(count, bit => bit).filter(bit => (mask >> bit) & 1 == 1)
+  indexes(count).filter(bit => (mask >> bit) & 1 == 1)
 }
 
 // Every graph of three nodes that has no parallel edges, with every choice of exits.
@@ -75,8 +88,7 @@ pub fn random_run(edit rng: random.Rng, graph: FlowGraph) -> List<Int>? {
   var edges = List<Int>(), node = graph.entry
   var run: List<Int>? = if graph.is_exit[node] { some([]) } else { none }
   for _ in 0..rng.below(40) {
-    leaving =
-      List.filled_by(graph.edges.size, edge => edge).filter(e => graph.edges[e].from == node)
+    leaving = indexes(graph.edges.size).filter(e => graph.edges[e].from == node)
     edge = rng.choice(leaving) else break
     edges.push(edge)
     node = graph.edges[edge].to

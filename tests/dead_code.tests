@@ -2,7 +2,7 @@
 
 import pathprofile { FlowGraph, Numbering, TooManyRoutes, TrafficError }
 import random
-import ../samples { choices, random_graph, row, row_traffic }
+import ../samples { choices, indexes, random_graph, row, row_traffic }
 
 test "a dead edge into a row doesn't move its cuts" {
   with_dead = FlowGraph(9, choices(7) + [(8, 2)], 0, [7])
@@ -47,10 +47,10 @@ fn reached_nodes(graph: FlowGraph) -> Set<Int> {
 // The cut edges' labels and the route count, or none for a refusal. The graph has these edges in
 // place of its own, and one more node.
 fn outcome(graph: FlowGraph, edges: [Labeled], limit: Int, has_traffic: Bool) -> (List<Int>, Int)? {
-  exits = List.filled_by(graph.node_count, node => node).filter(node => graph.is_exit[node])
+  exits = indexes(graph.node_count).filter(node => graph.is_exit[node])
   ends = edges.map(edge => (edge.from, edge.to))
   rebuilt = FlowGraph(graph.node_count + 1, ends, graph.entry, exits)
-  named = List.filled_by(edges.size, edge => edge).filter(edge => edges[edge].is_named)
+  named = indexes(edges.size).filter(edge => edges[edge].is_named)
   traffic: List<Int>? = if has_traffic { edges.map(edge => edge.traffic) } else { none }
   numbering = Numbering.fitted(rebuilt, limit, named, traffic) catch TooManyRoutes(_) {
     return none
@@ -63,7 +63,7 @@ test "dead edges never change the cuts or a refusal, wherever they're listed" (s
   var rng = random.new(seed)
   graph = random_graph(edit rng, 40, 120)
   reached = reached_nodes(graph)
-  dead_nodes = List.filled_by(graph.node_count + 1, node => node).filter(n => not reached.has(n))
+  dead_nodes = indexes(graph.node_count + 1).filter(n => not reached.has(n))
 
   var edges = List<Labeled>()
   for label, edge in graph.edges {

@@ -3,13 +3,14 @@
 import pathprofile { FlowGraph, NoSuchEdge, Numbering, TooManyRoutes }
 import random
 import ../samples {
-  random_edges, random_graph, random_run, random_traffic, row, tiny_graphs, while_loop,
+  edges_plus_exits, indexes, random_edges, random_graph, random_run, random_traffic, row,
+  tiny_graphs, while_loop,
 }
 import ./model { check_numbers, check_same_numbers, routes_of }
 
 // The most routes that a completed run of a row is made of.
 fn most_routes_in_a_run(numbering: Numbering) -> Int {
-  nodes = List.filled_by(numbering.graph.node_count - 1, node => node)
+  nodes = indexes(numbering.graph.node_count - 1)
   1 + nodes.count(node => numbering.is_cut(2 * node) or numbering.is_cut(2 * node + 1))
 }
 
@@ -58,7 +59,7 @@ fn check_fitted(graph: FlowGraph, limit: Int, named: [Int], edit rng: random.Rng
   unfitted = Numbering.with_cuts(graph, named)
   traffic: List<Int>? = if rng.below(2) == 0 { random_traffic(edit rng, graph) } else { none }
   numbering = Numbering.fitted(graph, limit, named, traffic) catch TooManyRoutes(_) {
-    expect limit < graph.edges.size + graph.is_exit.count(is_exit => is_exit)
+    expect limit < edges_plus_exits(graph)
     expect limit < unfitted.route_count()
     return
   }
@@ -81,7 +82,7 @@ test "random graphs are fitted, or have a limit that's too low" (seed: u32) {
   var rng = random.new(seed)
   graph = random_graph(edit rng, 16, 50)
   named = random_edges(edit rng, graph).first_items(rng.below(4))
-  enough = graph.edges.size + graph.is_exit.count(is_exit => is_exit)
+  enough = edges_plus_exits(graph)
   for limit in [rng.below(enough), enough, enough + rng.below(200)] {
     check_fitted(graph, limit, named, edit rng)
   }

@@ -1,6 +1,7 @@
 // A model of numbering that lists every route, and does no arithmetic.
 
 import pathprofile { FlowGraph, Numbering, Route }
+import ../samples { indexes }
 
 // Searches depth first, and notes each edge that goes back to a node on the current path.
 fn find_back_edges(graph: FlowGraph, path: [Int], edit seen: Set<Int>, edit back: Set<Int>) {
@@ -67,7 +68,7 @@ pub fn check_numbers(graph: FlowGraph, named: [Int], numbering: Numbering) {
     numbers.push(number)
   }
 
-  expect numbers.sorted() == List.filled_by(routes.size, number => number)
+  expect numbers.sorted() == indexes(routes.size)
   expect numbering.decode(-1) is none and numbering.decode(routes.size) is none
 }
 

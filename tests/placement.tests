@@ -3,7 +3,7 @@
 
 import pathprofile { FlowGraph, Placement }
 import random
-import ../samples { diamond, random_graph, set_bits, tiny_graphs, while_loop }
+import ../samples { diamond, indexes, random_graph, set_bits, tiny_graphs, while_loop }
 
 // Whether these edges make no cycle, whichever way they point, if the entry and exits are one node.
 fn is_forest(graph: FlowGraph, edges: [Int]) -> Bool {
@@ -21,7 +21,7 @@ fn is_forest(graph: FlowGraph, edges: [Int]) -> Bool {
 // it would close a cycle with those that didn't.
 fn counters_by_kruskal(graph: FlowGraph, traffic: [Int]) -> List<Int> {
   var tree = List<Int>(), counters = List<Int>()
-  for edge in List.filled_by(traffic.size, edge => edge).sorted_by(edge => (-traffic[edge], edge)) {
+  for edge in indexes(traffic.size).sorted_by(edge => (-traffic[edge], edge)) {
     if is_forest(graph, tree + [edge]) { tree.push(edge) } else { counters.push(edge) }
   }
 
@@ -31,7 +31,7 @@ fn counters_by_kruskal(graph: FlowGraph, traffic: [Int]) -> List<Int> {
 fn check_against_model(graph: FlowGraph, traffic: [Int]) {
   placement = Placement(graph, traffic)
   expect placement.counters == counters_by_kruskal(graph, traffic)
-  edges = List.filled_by(graph.edges.size, edge => edge)
+  edges = indexes(graph.edges.size)
   for edge in edges {
     expect placement.counter_on(edge) == placement.counters.find(edge)
   }
@@ -76,8 +76,7 @@ test "of many parallel edges, the first of the busiest goes without a counter" {
   graph = FlowGraph(3, List.filled(1000, (0, 1)) + [(1, 2)], 0, [2])
   first = each(0, 15, 16, 17, 255, 256, 999)
   traffic = List.filled_by(1000, edge => if edge >= first { 2 } else { 1 }) + [0]
-  expect Placement(graph, traffic).counters
-    == List.filled_by(1001, edge => edge).filter(edge => edge != first)
+  expect Placement(graph, traffic).counters == indexes(1001).filter(edge => edge != first)
 }
 
 test "the busy edges of a loop go without counters" {

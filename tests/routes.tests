@@ -2,7 +2,9 @@
 
 import pathprofile { FlowGraph, Numbering, Route, TooManyRoutes }
 import random
-import ../samples { choices, random_graph, random_run, tiny_graphs, while_loop }
+import ../samples {
+  choices, graph_with_most_routes, random_graph, random_run, tiny_graphs, while_loop,
+}
 import ./model { check_cuts, check_numbers, routes_of }
 
 fn check_against_model(graph: FlowGraph) {
@@ -51,7 +53,7 @@ test "edges that aren't a route are refused" {
 }
 
 test "numbers read back in the graph with the most routes" (number: Int) {
-  numbering = Numbering(FlowGraph(63, choices(62), 0, List.filled_by(63, node => node)))
+  numbering = Numbering(graph_with_most_routes())
   for candidate in [number, 0, Int.max_value() - 1, Int.max_value(), Int.min_value()] {
     route = numbering.decode(candidate)
     expect (route is not none) == (0 <= candidate < Int.max_value())
@@ -79,7 +81,7 @@ test "a run that passes an exit at a loop's head only stops there at its end" {
 }
 
 test "a run is followed exactly in the graph with the most routes" (number: Size) {
-  numbering = Numbering(FlowGraph(63, choices(62), 0, List.filled_by(63, node => node)))
+  numbering = Numbering(graph_with_most_routes())
   for wanted in [number, 1 << 62, Int.max_value() - 1 - number, Int.max_value() - 1] {
     route = numbering.decode(wanted) else panic("it's below the count")
     var sum = numbering.initial_sum()

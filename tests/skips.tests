@@ -2,14 +2,14 @@
 
 import pathprofile { FlowGraph, Numbering, TooManyRoutes }
 import random
-import ../samples { skip_edges, skips }
+import ../samples { indexes, skip_edges, skips }
 import ./model { cut_traffic }
 
 // The most routes that a run is made of, in a graph whose edges all lead to a higher node.
 fn most_routes_in_a_run(numbering: Numbering) -> Int {
   edges = numbering.graph.edges
   var most = List.filled(numbering.graph.node_count, 1)
-  for edge in List.filled_by(edges.size, edge => edge).sorted_by(edge => edges[edge].from) {
+  for edge in indexes(edges.size).sorted_by(edge => edges[edge].from) {
     routes = most[edges[edge].from] + if numbering.is_cut(edge) { 1 } else { 0 }
     most[edges[edge].to] = max(most[edges[edge].to], routes)
   }
@@ -60,7 +60,7 @@ fn random_workflow(edit rng: random.Rng, stages: Int) -> FlowGraph {
 // For each size of block that fits, the numbering that cuts the edges between blocks, as a user
 // might by hand.
 fn cut_into_blocks(graph: FlowGraph, limit: Int) -> List<Numbering> {
-  edges = List.filled_by(graph.edges.size, edge => edge)
+  edges = indexes(graph.edges.size)
   var numberings = List<Numbering>()
   for size in 1..=graph.node_count {
     cuts = edges.filter(edge => graph.edges[edge].from / size != graph.edges[edge].to / size)

@@ -3,7 +3,8 @@
 import pathprofile { FlowGraph, Numbering, TooManyRoutes, TrafficError }
 import random
 import ../samples {
-  choices, random_edges, random_graph, random_run, random_traffic, row, tiny_graphs, while_loop,
+  choices, indexes, random_edges, random_graph, random_run, random_traffic, row, row_traffic,
+  tiny_graphs, while_loop,
 }
 import ./model { check_numbers, check_same_numbers, routes_of }
 
@@ -87,7 +88,7 @@ test "a run may stop at an exit or go on, and unreached edges add nothing" {
 }
 
 test "the graph and the cuts are still enough to decode a profile" {
-  traffic = List.filled_by(400, edge => 1 + 98 * (edge % 2))
+  traffic = row_traffic(200, 1, 99)
   numbering = Numbering.fitted(row(200), 65_536, traffic: traffic).suited_to(traffic)
   later = Numbering.with_cuts(row(200), numbering.cut_edges())
   run = List.filled_by(200, node => 2 * node + node % 3 % 2)
@@ -103,7 +104,7 @@ test "sums don't wrap in a graph with the most routes, whatever the guess" (seed
   expect plain.route_count() == Int.max_value()
 
   var rng = random.new(seed)
-  rising = List.filled_by(graph.edges.size, edge => edge)
+  rising = indexes(graph.edges.size)
   last_ways = rising.map(edge => edge % (graph.edges.size - 1))
   var numbering = plain
   for traffic in [rising, rising.reversed(), last_ways, random_traffic(edit rng, graph), rising] {
@@ -124,9 +125,7 @@ fn check_suited(plain: Numbering, traffic: [Int], edit rng: random.Rng) {
   for number in 0..plain.route_count() { expect numbering.decode(number) == plain.decode(number) }
 
   for edge, ends in graph.edges {
-    rivals = List
-      .filled_by(graph.edges.size, other => other)
-      .filter(other => graph.edges[other].from == ends.from)
+    rivals = indexes(graph.edges.size).filter(other => graph.edges[other].from == ends.from)
     is_beaten = rivals.any(other => (traffic[other], edge) > (traffic[edge], other))
     if not is_beaten and not graph.is_exit[ends.from] { expect numbering.increment(edge) == 0 }
   }
