@@ -3,16 +3,11 @@
 import pathprofile { FlowGraph, NoSuchEdge, Numbering, TooManyRoutes }
 import random
 import ../samples {
-  edges_plus_exits, indexes, random_edges, random_graph, random_run, random_traffic, row,
-  tiny_graphs, while_loop,
+  edges_plus_exits, random_edges, random_graph, random_run, random_traffic, row, tiny_graphs,
+  while_loop,
 }
-import ./model { check_numbers, check_same_numbers, routes_of }
-
-// The most routes that a completed run of a row is made of.
-fn most_routes_in_a_run(numbering: Numbering) -> Int {
-  nodes = indexes(numbering.graph.node_count - 1)
-  1 + nodes.count(node => numbering.is_cut(2 * node) or numbering.is_cut(2 * node + 1))
-}
+import ./helpers { check_run, check_same_increments, most_routes_in_a_run, routes_of }
+import ./model { check_numbers }
 
 test "a graph that already fits gets no more cuts" {
   numbering = Numbering.fitted(while_loop(), 6)
@@ -44,8 +39,10 @@ test "200 choices fit 65,536 routes, with at most 25 in a run" {
 expect Numbering.fitted(row(200), 401).route_count() <= 401
 
 test "a count that overflows is fitted when the limit is left out" {
-  routes = routes_of(Numbering.fitted(row(63)), List.filled_by(63, node => 2 * node + 1))
-  expect routes.size == 2
+  numbering = Numbering.fitted(row(63))
+  run = List.filled_by(63, node => 2 * node + 1)
+  check_run(numbering, run)
+  expect routes_of(numbering, run).size == 2
 }
 
 test "an edge isn't cut if only one route goes on from it, or none" {
@@ -66,11 +63,14 @@ fn check_fitted(graph: FlowGraph, limit: Int, named: [Int], edit rng: random.Rng
 
   expect numbering.route_count() <= limit
   expect unfitted.cut_edges().all(edge => numbering.is_cut(edge))
-  if unfitted.route_count() <= limit { check_same_numbers(numbering, unfitted) }
+  if unfitted.route_count() <= limit { check_same_increments(numbering, unfitted) }
   check_numbers(graph, numbering.cut_edges(), numbering)
-  check_same_numbers(numbering, Numbering.with_cuts(graph, numbering.cut_edges(), limit))
-  check_same_numbers(numbering, Numbering.fitted(graph, limit, named.reversed() + named, traffic))
-  if random_run(edit rng, graph) is some(run) { _ = routes_of(numbering, run) }
+  check_same_increments(numbering, Numbering.with_cuts(graph, numbering.cut_edges(), limit))
+  check_same_increments(
+    numbering,
+    Numbering.fitted(graph, limit, named.reversed() + named, traffic),
+  )
+  if random_run(edit rng, graph) is some(run) { check_run(numbering, run) }
 }
 
 test "every tiny graph is fitted, or has a limit that's too low" {

@@ -1,7 +1,8 @@
 // A model of numbering that lists every route, and does no arithmetic.
 
-import pathprofile { FlowGraph, Numbering, Route }
+import pathprofile { FlowGraph, Numbering, Route, TooManyRoutes }
 import ../samples { indexes }
+import ./helpers { check_same_increments }
 
 // Searches depth first, and notes each edge that goes back to a node on the current path.
 fn find_back_edges(graph: FlowGraph, path: [Int], edit seen: Set<Int>, edit back: Set<Int>) {
@@ -72,31 +73,18 @@ pub fn check_numbers(graph: FlowGraph, named: [Int], numbering: Numbering) {
   expect numbering.decode(-1) is none and numbering.decode(routes.size) is none
 }
 
-// The routes that a run is made of. They have to join up to make that run.
-pub fn routes_of(numbering: Numbering, run: [Int]) -> List<Route> {
-  var routes = List<Route>(), edges = List<Int>(), node = numbering.graph.entry
-  for number in numbering.encode_run(run) {
-    route = numbering.decode(number) else panic("{number} isn't a route's number")
-    expect route.start == node
-    edges.extend(route.edges)
-    if route.edges.last() is some(edge) { node = numbering.graph.edges[edge].to }
-    routes.push(route)
-  }
+// Checks `with_cuts` against the model, and `Numbering` too if no edge is named. The model's count
+// has to be the least limit that's accepted.
+pub fn check_against_model(graph: FlowGraph, named: [Int]) {
+  numbering = Numbering.with_cuts(graph, named)
+  check_numbers(graph, named, numbering)
 
-  expect edges == run
+  count = numbering.route_count()
+  check_same_increments(numbering, Numbering.with_cuts(graph, numbering.cut_edges(), count))
+  expect Numbering.with_cuts(graph, named, count - 1) fails TooManyRoutes { limit: count - 1 }
+  if not named.is_empty() { return }
 
-  var sum = numbering.initial_sum()
-  live = run.filter_map(edge => numbering.follow(edit sum, edge))
-  expect numbering.encode_run(run) == live + [sum]
-  routes
-}
-
-pub fn check_same_numbers(a: Numbering, b: Numbering) {
-  expect a.route_count() == b.route_count() and a.cut_edges() == b.cut_edges()
-  for edge in 0..a.graph.edges.size { expect a.increment(edge) == b.increment(edge) }
-  for node in 0..a.graph.node_count { expect a.start_value(node) == b.start_value(node) }
-}
-
-pub fn cut_traffic(numbering: Numbering, traffic: [Int]) -> i128 {
-  numbering.cut_edges().sum(edge => i128(traffic[edge]))
+  check_numbers(graph, [], Numbering(graph))
+  check_same_increments(numbering, Numbering(graph, count))
+  expect Numbering(graph, count - 1) fails TooManyRoutes { limit: count - 1 }
 }

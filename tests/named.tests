@@ -3,14 +3,16 @@
 import pathprofile { FlowGraph, NoSuchEdge, Numbering, Route, TooManyRoutes }
 import random
 import ../samples { random_edges, random_graph, random_run, row, tiny_graphs, while_loop }
-import ./model { check_numbers, check_same_numbers, routes_of }
+import ./helpers { check_run, check_same_increments, routes_of }
+import ./model { check_against_model }
 
 test "a named edge is cut as well as the one that closes the loop" {
   numbering = Numbering.with_cuts(while_loop(), [1])
   expect numbering.cut_edges() == [1, 4] and numbering.route_count() == 6
-  expect routes_of(numbering, [0, 1, 3, 4, 1, 2, 4, 5]).map(route => route.edges)
-    == [[0, 1], [3, 4], [1], [2, 4], [5]]
-  check_same_numbers(numbering, Numbering.with_cuts(while_loop(), [4, 1, 1]))
+  run = [0, 1, 3, 4, 1, 2, 4, 5]
+  check_run(numbering, run)
+  expect routes_of(numbering, run).map(route => route.edges) == [[0, 1], [3, 4], [1], [2, 4], [5]]
+  check_same_increments(numbering, Numbering.with_cuts(while_loop(), [4, 1, 1]))
 }
 
 test "naming an edge that doesn't exist is an error, whatever the limit" {
@@ -23,14 +25,18 @@ test "naming an edge that doesn't exist is an error, whatever the limit" {
 test "cutting both ways through a choice splits a row in two" {
   numbering = Numbering.with_cuts(row(4), [2, 3])
   expect numbering.route_count() == 8
-  expect routes_of(numbering, [0, 2, 4, 6]).map(route => route.edges) == [[0, 2], [4, 6]]
+  run = [0, 2, 4, 6]
+  check_run(numbering, run)
+  expect routes_of(numbering, run).map(route => route.edges) == [[0, 2], [4, 6]]
   expect Numbering.with_cuts(row(4), [2, 3], max_routes: 7) fails TooManyRoutes { limit: 7 }
 }
 
 test "after a cut edge into an exit, a run's last route has no edges" {
   numbering = Numbering.with_cuts(row(4), [6, 7])
   expect numbering.route_count() == 17
-  expect routes_of(numbering, [0, 2, 4, 6])
+  run = [0, 2, 4, 6]
+  check_run(numbering, run)
+  expect routes_of(numbering, run)
     == [Route { start: 0, edges: [0, 2, 4, 6] }, Route { start: 4, edges: [] }]
 }
 
@@ -46,15 +52,6 @@ test "named cuts can bring a count that overflows within the limit" {
   expect Numbering.with_cuts(row(124), [122, 123]) fails TooManyRoutes { limit: Int.max_value() }
 }
 
-fn check_against_model(graph: FlowGraph, named: [Int]) {
-  numbering = Numbering.with_cuts(graph, named)
-  check_numbers(graph, named, numbering)
-
-  count = numbering.route_count()
-  check_same_numbers(numbering, Numbering.with_cuts(graph, numbering.cut_edges(), count))
-  expect Numbering.with_cuts(graph, named, count - 1) fails TooManyRoutes { limit: count - 1 }
-}
-
 test "every tiny graph is numbered as the model says, with some edges named" {
   var rng = random.new(1)
   for graph in tiny_graphs() { check_against_model(graph, random_edges(edit rng, graph)) }
@@ -67,7 +64,7 @@ test "random graphs are numbered as the model says, and their runs decode" (seed
     named = random_edges(edit rng, graph)
     check_against_model(graph, named)
     run = random_run(edit rng, graph) else continue
-    _ = routes_of(Numbering.with_cuts(graph, named), run)
+    check_run(Numbering.with_cuts(graph, named), run)
   }
 }
 
@@ -75,6 +72,6 @@ test "naming no edges, or those that close loops, changes nothing" (seed: u32) {
   var rng = random.new(seed)
   graph = random_graph(edit rng, 60, 120)
   plain = Numbering(graph)
-  check_same_numbers(plain, Numbering.with_cuts(graph, []))
-  check_same_numbers(plain, Numbering.with_cuts(graph, plain.cut_edges()))
+  check_same_increments(plain, Numbering.with_cuts(graph, []))
+  check_same_increments(plain, Numbering.with_cuts(graph, plain.cut_edges()))
 }

@@ -28,7 +28,7 @@ fn counters_by_kruskal(graph: FlowGraph, traffic: [Int]) -> List<Int> {
   counters.sorted()
 }
 
-fn check_against_model(graph: FlowGraph, traffic: [Int]) {
+fn check_tree(graph: FlowGraph, traffic: [Int]) {
   placement = Placement(graph, traffic)
   expect placement.counters == counters_by_kruskal(graph, traffic)
   edges = indexes(graph.edges.size)
@@ -49,16 +49,14 @@ fn check_against_model(graph: FlowGraph, traffic: [Int]) {
 
 test "no tree is heavier or larger in a tiny graph" {
   var rng = random.new(1)
-  for graph in tiny_graphs() {
-    check_against_model(graph, graph.edges.map(_ => rng.below(4)))
-  }
+  for graph in tiny_graphs() { check_tree(graph, graph.edges.map(_ => rng.below(4))) }
 }
 
 test "no tree is heavier or larger in a random graph" (seed: u32) {
   var rng = random.new(seed)
   for _ in 0..5 {
     graph = random_graph(edit rng, 8, 9)
-    check_against_model(graph, graph.edges.map(_ => rng.below(6)))
+    check_tree(graph, graph.edges.map(_ => rng.below(6)))
   }
 }
 

@@ -1,30 +1,22 @@
 // Checks numbering against the model, when only loops are cut.
 
-import pathprofile { FlowGraph, Numbering, Route, TooManyRoutes }
+import pathprofile { FlowGraph, Numbering, Route }
 import random
 import ../samples {
   choices, graph_with_most_routes, random_graph, random_run, tiny_graphs, while_loop,
 }
-import ./model { check_cuts, check_numbers, routes_of }
-
-fn check_against_model(graph: FlowGraph) {
-  numbering = Numbering(graph)
-  check_numbers(graph, [], numbering)
-
-  count = numbering.route_count()
-  expect Numbering(graph, max_routes: count).route_count() == count
-  if count > 0 {
-    expect Numbering(graph, count - 1) fails TooManyRoutes { .. }
-  }
-}
+import ./helpers { check_run, routes_of }
+import ./model { check_against_model, check_cuts }
 
 test "every tiny graph is numbered as the model says" {
-  for graph in tiny_graphs() { check_against_model(graph) }
+  for graph in tiny_graphs() { check_against_model(graph, named: []) }
 }
 
 test "random graphs are numbered as the model says" (seed: u32) {
   var rng = random.new(seed)
-  for _ in 0..10 { check_against_model(random_graph(edit rng, 9, 20)) }
+  for _ in 0..10 {
+    check_against_model(random_graph(edit rng, 9, 20), named: [])
+  }
 }
 
 test "graphs with too many routes to list are cut as the model says" (seed: u32) {
@@ -73,7 +65,7 @@ test "a run ends a route each time that it goes round a loop" {
 
 test "a run that passes an exit at a loop's head only stops there at its end" {
   numbering = Numbering(FlowGraph(2, [(0, 1), (1, 1)], 0, [1]))
-  expect numbering.encode_run([0, 1, 1]).filter_map(number => numbering.decode(number)) == [
+  expect routes_of(numbering, [0, 1, 1]) == [
     Route { start: 0, edges: [0, 1] },
     Route { start: 1, edges: [1] },
     Route { start: 1, edges: [] },
@@ -126,6 +118,6 @@ test "a run's numbers decode to the edges that it took" (seed: u32) {
   for _ in 0..20 {
     graph = random_graph(edit rng, 9, 24)
     run = random_run(edit rng, graph) else continue
-    _ = routes_of(Numbering(graph), run)
+    check_run(Numbering(graph), run)
   }
 }

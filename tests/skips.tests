@@ -3,19 +3,7 @@
 import pathprofile { FlowGraph, Numbering, TooManyRoutes }
 import random
 import ../samples { indexes, skip_edges, skips }
-import ./model { cut_traffic }
-
-// The most routes that a run is made of, in a graph whose edges all lead to a higher node.
-fn most_routes_in_a_run(numbering: Numbering) -> Int {
-  edges = numbering.graph.edges
-  var most = List.filled(numbering.graph.node_count, 1)
-  for edge in indexes(edges.size).sorted_by(edge => edges[edge].from) {
-    routes = most[edges[edge].from] + if numbering.is_cut(edge) { 1 } else { 0 }
-    most[edges[edge].to] = max(most[edges[edge].to], routes)
-  }
-
-  most.max() else panic("a graph has a node")
-}
+import ./helpers { cut_traffic, most_routes_in_a_run }
 
 test "a run through 200 stages that can be skipped is a few routes, in either order of edges" {
   edges = each(skip_edges(200, 2), skip_edges(200, 2).reversed())

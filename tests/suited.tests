@@ -6,10 +6,12 @@ import ../samples {
   choices, indexes, random_edges, random_graph, random_run, random_traffic, row, row_traffic,
   tiny_graphs, while_loop,
 }
-import ./model { check_numbers, check_same_numbers, routes_of }
+import ./helpers { check_run, check_same_increments, check_same_numbers, decoded_edges, routes_of }
+import ./model { check_numbers }
 
-// The sums that instrumented code records, for a run that may not be complete.
-fn recorded_sums(numbering: Numbering, run: [Int]) -> List<Int> {
+// The sums that instrumented code records, for a run that may not be complete. It also checks that
+// `follow` has the same sum after every edge.
+fn checked_sums(numbering: Numbering, run: [Int]) -> List<Int> {
   var sums = List<Int>(), node = numbering.graph.entry
   var sum = numbering.start_value(node) else panic("routes start at the entry")
   var live_sum = numbering.initial_sum()
@@ -31,10 +33,6 @@ fn recorded_sums(numbering: Numbering, run: [Int]) -> List<Int> {
   sums
 }
 
-fn decoded(numbering: Numbering, run: [Int]) -> List<List<Int>> {
-  recorded_sums(numbering, run).map(sum => (numbering.decode(sum) else panic("no route")).edges)
-}
-
 fn are_free(numbering: Numbering, edges: [Int]) -> Bool {
   edges.all(edge => numbering.increment(edge) == 0)
 }
@@ -43,7 +41,8 @@ fn check_loop(traffic: [Int], free: [Int]) {
   numbering = Numbering(while_loop()).suited_to(traffic)
   expect are_free(numbering, free)
   expect numbering.route_count() == 6 and numbering.cut_edges() == [4]
-  expect decoded(numbering, [0, 1, 3, 4, 1, 2, 4, 5]) == [[0, 1, 3, 4], [1, 2, 4], [5]]
+  expect decoded_edges(numbering, checked_sums(numbering, [0, 1, 3, 4, 1, 2, 4, 5]))
+    == [[0, 1, 3, 4], [1, 2, 4], [5]]
 }
 
 test "the busiest way round a loop adds nothing, and a tie goes to the earliest edge" {
@@ -66,7 +65,7 @@ test "bad traffic is refused, and so are too many routes" {
 test "the busiest edge adds nothing even if it's cut" {
   numbering = Numbering.with_cuts(row(4), [2, 3]).suited_to([1, 9, 1, 9, 5, 5, 9, 1])
   expect are_free(numbering, [1, 3, 4, 6]) and numbering.route_count() == 8
-  expect decoded(numbering, [1, 2, 5, 7]) == [[1, 2], [5, 7]]
+  expect decoded_edges(numbering, checked_sums(numbering, [1, 2, 5, 7])) == [[1, 2], [5, 7]]
 }
 
 test "the busiest edge adds nothing even if it leads to a dead end" {
@@ -84,7 +83,8 @@ test "a run may stop at an exit or go on, and unreached edges add nothing" {
   graph = FlowGraph(4, [(0, 1), (0, 1), (1, 2), (1, 2), (3, 2), (3, 2)], 0, [1, 2])
   numbering = Numbering(graph).suited_to([1, 5, 1, 5, 1, 5])
   expect are_free(numbering, [1, 4, 5]) and numbering.route_count() == 6
-  expect decoded(numbering, [1]) == [[1]] and decoded(numbering, [1, 3]) == [[1, 3]]
+  expect decoded_edges(numbering, checked_sums(numbering, [1])) == [[1]]
+  expect decoded_edges(numbering, checked_sums(numbering, [1, 3])) == [[1, 3]]
 }
 
 test "the graph and the cuts are still enough to decode a profile" {
@@ -92,7 +92,7 @@ test "the graph and the cuts are still enough to decode a profile" {
   numbering = Numbering.fitted(row(200), 65_536, traffic: traffic).suited_to(traffic)
   later = Numbering.with_cuts(row(200), numbering.cut_edges())
   run = List.filled_by(200, node => 2 * node + node % 3 % 2)
-  expect recorded_sums(numbering, run) == later.encode_run(run)
+  expect checked_sums(numbering, run) == later.encode_run(run)
 }
 
 test "sums don't wrap in a graph with the most routes, whatever the guess" (seed: u32) {
@@ -109,10 +109,10 @@ test "sums don't wrap in a graph with the most routes, whatever the guess" (seed
   var numbering = plain
   for traffic in [rising, rising.reversed(), last_ways, random_traffic(edit rng, graph), rising] {
     numbering = numbering.suited_to(traffic)
-    expect recorded_sums(numbering, [graph.edges.size - 1]).is_empty()
+    expect checked_sums(numbering, [graph.edges.size - 1]).is_empty()
     for number in [0, Int.max_value() - 1, rng.below(Int.max_value())] {
       route = plain.decode(number) else panic("it's below the count")
-      expect recorded_sums(numbering, route.edges) == [number]
+      expect checked_sums(numbering, route.edges) == [number]
       expect numbering.encode(route) == number
     }
   }
@@ -122,7 +122,7 @@ fn check_suited(plain: Numbering, traffic: [Int], edit rng: random.Rng) {
   graph = plain.graph
   numbering = plain.suited_to(traffic)
   check_numbers(graph, plain.cut_edges(), numbering)
-  for number in 0..plain.route_count() { expect numbering.decode(number) == plain.decode(number) }
+  check_same_numbers(numbering, plain)
 
   for edge, ends in graph.edges {
     rivals = indexes(graph.edges.size).filter(other => graph.edges[other].from == ends.from)
@@ -131,11 +131,13 @@ fn check_suited(plain: Numbering, traffic: [Int], edit rng: random.Rng) {
   }
 
   again = plain.suited_to(random_traffic(edit rng, graph)).suited_to(traffic)
-  check_same_numbers(numbering, again)
+  check_same_increments(numbering, again)
 
   run = random_run(edit rng, graph) else return
+  check_run(numbering, run)
+  check_run(plain, run)
   expect routes_of(numbering, run) == routes_of(plain, run)
-  expect recorded_sums(numbering, run) == plain.encode_run(run)
+  expect checked_sums(numbering, run) == plain.encode_run(run)
 }
 
 test "every tiny graph's busiest edges add nothing, and its routes keep their numbers" {

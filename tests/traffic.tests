@@ -3,7 +3,7 @@
 import pathprofile { FlowGraph, NoSuchEdge, Numbering, TrafficError }
 import random
 import ../samples { random_graph, random_traffic, row, row_traffic, while_loop }
-import ./model { check_same_numbers, cut_traffic }
+import ./helpers { check_same_increments, cut_traffic }
 
 test "bad traffic is refused, whether or not a cut is needed" {
   limit = each(6, 5, -1)
@@ -22,7 +22,7 @@ test "the cuts in 200 choices carry little traffic, and give the same numbers wi
   traffic = row_traffic(200, even, odd)
   numbering = Numbering.fitted(row(200), 65_536, traffic: traffic)
   expect numbering.route_count() <= 65_536 and cut_traffic(numbering, traffic) <= 400
-  check_same_numbers(numbering, Numbering.with_cuts(row(200), numbering.cut_edges()))
+  check_same_increments(numbering, Numbering.with_cuts(row(200), numbering.cut_edges()))
 }
 
 test "the busy route stays whole, on any scale of traffic" {
@@ -45,7 +45,7 @@ test "the cuts never carry more traffic than if none was given" (seed: u32) {
   traffic = random_traffic(edit rng, graph)
   expect cut_traffic(Numbering.fitted(graph, limit, traffic: traffic), traffic)
     <= cut_traffic(blind, traffic)
-  check_same_numbers(blind, Numbering.fitted(graph, limit, traffic: graph.edges.map(_ => 0)))
+  check_same_increments(blind, Numbering.fitted(graph, limit, traffic: graph.edges.map(_ => 0)))
 }
 
 test "a few busy cuts are chosen over many quiet ones that carry more" {
