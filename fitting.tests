@@ -1,3 +1,5 @@
+// Checks fitting's own steps. What a user sees of it is checked in tests/fitting_*.tests.
+
 import random
 import ./cuts { flag_required_cuts }
 import ./numbering { Numbering }
