@@ -23,9 +23,6 @@
 ## Other rules
 These are the ones that neither SPEC.md nor README.md gives.
 
-### Graphs
-- A graph has one entry and one or more exits. One with no exit is refused.
-
 ### Routes
 - A negative `max_routes` refuses every graph, even one with no routes.
 - A node has one set of routes, however many cut edges lead to it. If the entry is such a node, its
@@ -35,8 +32,6 @@ These are the ones that neither SPEC.md nor README.md gives.
   at all.
 - A cut edge ends a route even if no exit can be reached from it. So a loop with no way out still
   has routes, which `follow` reports, and they count toward the limit.
-- `follow` doesn't check that edges join up. A lost or repeated edge silently gives another route's
-  number, or one that no route has. `encode_run` does check.
 
 ### Named cuts and fitting
 - The order of named edges doesn't matter, and nor do repeats.

@@ -1,123 +1,169 @@
 # pathprofile
-A Stet package for profilers and workflow monitors. It numbers every route through a flow graph by
-the Ball-Larus method, so that one running sum says which way a run went. It also places a few
-counters on quiet edges, and rebuilds every edge's count from their readings.
+This Stet package is for profilers and workflow monitors that want to know which way each run went,
+without logging every step. You describe the program or the workflow as a graph. The package then
+does two jobs, and you can use either alone.
+
+- [It numbers every route](#finding-the-routes-that-a-run-took) through the graph, by the Ball-Larus
+  method, so that one running sum says which way a run went.
+- [It places a few counters](#counting-edges) on quiet edges, and works out from those how often
+  every edge was taken.
 
 Add it to a project with `stet add PATH/TO/THIS/FOLDER local/pathprofile`.
 
-```stet
-import local/pathprofile { FlowGraph, Numbering, Placement }
-
-fn main() {
-  // A loop whose head is node 1, with two ways through its body. An edge's number is its index.
-  edges = [(0, 1), (1, 2), (2, 3), (2, 3), (3, 1), (1, 4)]
-  graph = FlowGraph(5, edges, entry: 0, exits: [4])
-
-  // This run goes round twice, so it's made of three routes.
-  numbering = Numbering(graph)
-  for number in numbering.encode_run([0, 1, 3, 4, 1, 2, 4, 5]) {
-    route = numbering.decode(number) else panic("it's a route's number")
-    Console.print("route {number} of {numbering.route_count()}: {route.edges}")
-  }
-
-  placement = Placement(graph, traffic: [1, 100, 90, 10, 100, 1])
-  Console.print("count edges {placement.counters}")
-  Console.print("all counts: {placement.reconstruct([70, 5, 3])}")
-}
-```
-```
-route 1 of 6: [0, 1, 3, 4]
-route 3 of 6: [1, 2, 4]
-route 5 of 6: [5]
-count edges [2, 3, 5]
-all counts: [3, 75, 70, 5, 75, 3]
-```
-demo/main.stet monitors a workflow an edge at a time. Run it with `stet run demo/main.stet`.
-
-## Graphs
-`FlowGraph(node_count, edges, entry, exits)` takes any shape, with parallel edges, loops of every
+## Describing a graph
+Make a graph with `FlowGraph(node_count, edges, entry, exits)`. Nodes are numbered from 0. An edge
+is a pair (from, to), and its number is its index in the list. A graph has one entry, where every
+run begins, and needs at least one exit. It may have any shape, with parallel edges, loops of every
 kind and dead code. A *completed run* follows edges from the entry, and stops at an exit.
+
+Most of the examples use this loop, which has two ways through its body. Its entry is node 0, and
+its exit is node 4.
+
+| Edge | From | To | What a run does there |
+|-|-|-|-|
+| 0 | 0 | 1 | It arrives at the loop. |
+| 1 | 1 | 2 | It goes into the body. |
+| 2 | 2 | 3 | It takes one way through the body. |
+| 3 | 2 | 3 | It takes the other way. |
+| 4 | 3 | 1 | It goes back for another turn. |
+| 5 | 1 | 4 | It leaves the loop. |
 
 **List as an exit every node where a run can end,** including crashes and calls that never return.
 An exit may have edges out of it too. A run that ends anywhere else is never complete. Its last
 route has no number, so its sum may be another route's, and the edge counts come out wrong with no
 error, as [Counting edges](#counting-edges) shows.
 
-## Numbering routes
-An edge that closes a loop is *cut*, and you can have others cut too. A *route* starts at the entry
-or at a cut edge's target, and either stops at an exit or ends with a cut edge. So a run is a series
-of routes.
+## Finding the routes that a run took
+A loop allows endlessly many runs, so the package numbers pieces of runs, which are called *routes*.
+It *cuts* each edge that closes a loop, such as edge 4 above. A route starts at the entry or at a
+cut edge's target, and either stops at an exit or ends with a cut edge. So a run is a series of
+routes.
 
-| Call | What it does |
-|-|-|
-| `Numbering(graph, max_routes)` | Fails with `TooManyRoutes` above the limit, which is 2^63 - 1 if you leave it out. |
-| `Numbering.with_cuts(graph, cuts, max_routes)` | The same, but also cuts the edges that you name, if the entry leads to them. Fails with `NoSuchEdge` for one that doesn't exist. |
-| `Numbering.fitted(graph, max_routes, cuts, traffic)` | Like `with_cuts`, but adds cuts until the graph fits. All but the graph may be left out. Fails with `TrafficError` where `Placement` would. |
-| `suited_to(traffic)` | The same numbering, with increments that add nothing on the busiest edges. Fails with `TrafficError` where `Placement` would. |
-| `cut_edges()` | Every cut edge, in rising order. Pass them to `with_cuts` to get the same numbers again. |
-| `route_count()` | The routes' numbers are `0..route_count()`. |
-| `initial_sum()` | What a run's sum begins at, which is the entry's start value. It's 0 unless you used `suited_to`. |
-| `follow(edit sum, edge)` | Tracks a live run, from the initial sum. Returns a route's number at each cut edge. At the exit, the sum is the last route's. |
-| `increment(edge)`, `is_cut(edge)`, `start_value(node)` | For instrumenting code yourself: from the initial sum, add each edge's increment, and after a cut edge, record the sum and set it to the target's start value. |
-| `encode(route)`, `encode_run(edges)` | A route's number, or those of a completed run. They fail with `RouteError` for anything else. |
-| `decode(number)` | The route's start and edges, or none if no route has that number. |
-
-## Fitting a large graph
-Fitting always succeeds if the limit is at least the number of edges plus the number of exits. Below
-that, it may fail with `TooManyRoutes`. Such a refusal doesn't mean that no cuts would fit: fitting
-isn't promised to find them, and it always keeps the cuts that you named. So you can still try your
-own with `with_cuts`. Run this example with `stet run demo/fitting.stet`.
+A `Numbering` gives each edge an *increment*, which is an amount to add to a sum when a run takes
+that edge. The increments are chosen so that each route ends with a different sum, and that sum is
+the route's number. Call `follow` for each edge that a run takes. It adds the increment, and at a
+cut edge it returns the route's number and resets the sum for the next route. Later, `decode` turns
+a number back into edges. Run this example with `stet run demo/routes.stet`.
 
 ```stet
 import local/pathprofile { FlowGraph, Numbering }
 
 fn main() {
-  // 200 two-way branches in a row make 2^200 routes. Runs nearly always take the even edges.
-  edges = List.filled_by(400, edge => (edge / 2, edge / 2 + 1))
-  graph = FlowGraph(201, edges, entry: 0, exits: [200])
-  traffic = List.filled_by(400, edge => if edge % 2 == 0 { 99 } else { 1 })
+  edges = [(0, 1), (1, 2), (2, 3), (2, 3), (3, 1), (1, 4)]
+  graph = FlowGraph(5, edges, entry: 0, exits: [4])
+  numbering = Numbering(graph)
+  Console.print("increments {List.filled_by(6, edge => numbering.increment(edge))}")
 
-  // Edge 200 is a call, so a route should end there.
-  numbering = Numbering.fitted(graph, max_routes: 65_536, cuts: [200], traffic: traffic)
-  cuts = numbering.cut_edges()
-  Console.print("{numbering.route_count()} routes, with {cuts.size} edges cut")
-  profile = numbering.encode_run(List.filled_by(200, node => 2 * node))
+  // This run goes round the loop twice, so it's made of three routes.
+  var sum = numbering.initial_sum(), profile = List<Int>()
+  for edge in [0, 1, 3, 4, 1, 2, 4, 5] {
+    if numbering.follow(edit sum, edge) is some(number) { profile.push(number) }
+  }
 
-  // Days later, the graph and the cuts are enough to decode the profile.
-  later = Numbering.with_cuts(graph, cuts)
+  profile.push(sum)  // At the exit, the sum is the last route's number.
+
   for number in profile {
-    route = later.decode(number) else panic("it's a route's number")
-    Console.print("route {number} takes {route.edges.size} edges from node {route.start}")
+    route = numbering.decode(number) else panic("it's a route's number")
+    Console.print("route {number} of {numbering.route_count()}: {route.edges}")
   }
 }
 ```
 ```
-56173 routes, with 186 edges cut
-route 0 takes 101 edges from node 0
-route 28435 takes 99 edges from node 101
+increments [0, 0, 0, 1, 0, 2]
+route 1 of 6: [0, 1, 3, 4]
+route 3 of 6: [1, 2, 4]
+route 5 of 6: [5]
 ```
-Only quiet edges were added, so the busy run is whole but for the named cut. Save `cut_edges()` with
-a profile, along with the graph, whose edges have to stay in the same order.
+The first route starts at the entry with the sum 0, and edge 3 adds 1. The other two start at
+node 1, whose *start value* is 3. One adds nothing to that, and the other adds 2 on edge 5.
 
-**The rules.** A graph that already fits gets no more cuts. Edges that the entry doesn't lead to are
-left out, and make no difference. A *join* is a node that several edges lead into. Fitting works
-back from the exits, and only adds a cut where several routes go on from the edge's target.
-1. An edge's *allowance* is its weight times a scale. *It's cut if more routes go on from its target
-   than that.* The scale is the largest that 16 steps of bisection find to fit.
-2. *Where that cuts an edge into a join, a wall goes up, and the edges that go round the join are
-   cut too.* That starts the count again, even if the join can be skipped. Nodes are put in levels,
-   by how many routes go on from them with no added cuts, and a node that isn't a join has the level
-   of the one before. The wall stands just above the join's level. An edge may still cross it if the
-   routes that go on are at most the square root of its allowance.
-3. With no traffic, only edges into joins are cut, and those into each join share a weight of 1.
-4. With traffic, an edge's weight is its traffic, and 0 counts as a tiny amount. But one with at
-   most 8 times the traffic of the quietest edge into the same node weighs the same as that edge, so
-   that they're cut together. An edge may cross a wall if it weighs over 8 times as much as the
-   quietest into that wall's join. If no scale fits, it's tried again with only the edges into
-   joins. These cuts are used if they carry less traffic than those for no traffic.
+- **Begin each run's sum at `initial_sum()`.** Beginning at 0 may silently give a wrong number, if
+  you [make the increments suit your traffic](#adding-nothing-on-busy-edges).
+- **Give `follow` every edge, in order.** It doesn't check that edges join up. A lost or repeated
+  edge silently gives another route's number, or one that no route has. `encode_run` does check.
+- **Save the graph and `cut_edges()` with a profile,** and keep the graph's edges in the same order.
+  Those two are all that `with_cuts` needs to decode it later. With other cuts, the same numbers may
+  silently decode to other routes.
 
-The cuts aren't always the best possible. Choosing them takes a sort of the nodes and 16 passes over
-the graph, or up to 48 with traffic.
+| Call | What it does |
+|-|-|
+| `Numbering(graph, max_routes)` | Numbers the routes. Fails with `TooManyRoutes` above the limit, which is 2^63 - 1 if you leave it out. |
+| `Numbering.with_cuts(graph, cuts, max_routes)` | Does the same, but also cuts the edges whose numbers you give, if the entry leads to them. Fails with `NoSuchEdge` for one that doesn't exist. |
+| `Numbering.fitted(graph, max_routes, cuts, traffic)` | Works like `with_cuts`, but [adds cuts until the graph fits](#fitting-a-large-graph). All but the graph may be left out. Fails with `TrafficError` where `Placement` would. |
+| `suited_to(traffic)` | Gives the same numbering, with increments that [add nothing on the busiest edges](#adding-nothing-on-busy-edges). Fails with `TrafficError` where `Placement` would. |
+| `cut_edges()` | Lists every cut edge, in rising order. Pass them to `with_cuts` to get the same numbers again. |
+| `route_count()` | Says how many routes there are. Their numbers are `0..route_count()`. |
+| `initial_sum()` | Says what a run's sum begins at, which is the entry's start value. It's 0 unless you used `suited_to`. |
+| `follow(edit sum, edge)` | Tracks a live run, from the initial sum. Returns a route's number at each cut edge. At the exit, the sum is the last route's. |
+| `increment(edge)`, `is_cut(edge)`, `start_value(node)` | These let you instrument code yourself. From the initial sum, add each edge's increment. After a cut edge, record the sum and set it to the target's start value. |
+| `encode(route)`, `encode_run(edges)` | These give a route's number, or those of a completed run. They fail with `RouteError` for anything else. |
+| `decode(number)` | Gives the route's start and edges, or none if no route has that number. |
+
+## Counting edges
+To learn how often each edge is taken, you don't need a counter on every one. Runs leave a node as
+often as they arrive, so a few counts decide the rest. Give a `Placement` your *traffic*, which is a
+guess at how often each edge will be taken, and it chooses quiet edges to count. A bad guess only
+costs time, and never makes a count wrong.
+
+You keep the counters yourself, and add 1 to one whenever a run takes its edge. Their values are the
+*readings*, which `reconstruct` turns into every edge's count. Run this example with
+`stet run demo/counting.stet`.
+
+```stet
+import local/pathprofile { FlowGraph, Placement }
+
+fn main() {
+  edges = [(0, 1), (1, 2), (2, 3), (2, 3), (3, 1), (1, 4)]
+  graph = FlowGraph(5, edges, entry: 0, exits: [4])
+
+  // We expect a run to go round about 100 times, and usually by edge 2.
+  placement = Placement(graph, traffic: [1, 100, 90, 10, 100, 1])
+  Console.print("count edges {placement.counters}")
+
+  // One run goes round twice, one goes round once, and one leaves at once.
+  runs: List<List<Int>> = [[0, 1, 3, 4, 1, 2, 4, 5], [0, 1, 2, 4, 5], [0, 5]]
+  var readings = List.filled(placement.counters.size, 0)
+  for run in runs {
+    for edge in run {
+      if placement.counter_on(edge) is some(counter) { readings[counter] += 1 }
+    }
+  }
+
+  Console.print("readings {readings}")
+  Console.print("all counts {placement.reconstruct(readings)}")
+}
+```
+```
+count edges [2, 3, 5]
+readings [2, 1, 3]
+all counts [3, 3, 2, 1, 3, 3]
+```
+
+| Call | What it does |
+|-|-|
+| `Placement(graph, traffic)` | Takes each edge's expected traffic, as whole numbers on any scale. With no estimate, pass zeros. Fails with `TrafficError` unless each edge has a number, and none is negative. |
+| `counters`, `counter_on(edge)` | These give the edges that have counters, and an edge's index among them. |
+| `reconstruct(readings)` | Gives every edge's count. Fails with `ReadingError` if one would be negative or overflow, or if there isn't one reading for each counter. |
+
+**Read the counters only when every run that they've counted is complete.** An unfinished run can
+give wrong counts with no error. Waiting doesn't help if a run has ended at a node that isn't an
+exit, so list crashes and calls that never return as exits too. Take the edges (0, 1), (1, 2) and
+(1, 3), with traffic [100, 99, 1], where 60 runs end at node 2 and 40 crash at node 3:
+
+| Exits | Counters | Readings | Rebuilt counts |
+|-|-|-|-|
+| 2 and 3 | Edges 1 and 2 | [60, 40] | [100, 60, 40], which are right |
+| 2 alone | Edge 1 | [60] | [60, 60, 0]. The crashed runs have vanished, and the readings can't show it. |
+
+For a larger example of both jobs, run `stet run demo/main.stet`, which monitors a workflow.
+
+## Time, memory and panics
+These apply to the whole package.
+- Each call takes about linear time. Time and memory grow with `node_count`, even for nodes that no
+  edge uses.
+- The calls that take one edge's number panic if there's no such edge. Those are `increment`,
+  `is_cut`, `follow` and `counter_on`.
+- `follow` panics rather than let a misused sum wrap around.
 
 ## Adding nothing on busy edges
 An edge whose increment is 0 needs no addition. Call `suited_to` on any numbering, whether it's
@@ -158,29 +204,82 @@ route 5
 - Giving traffic to `fitted` only guides its cuts. To have both, write
   `Numbering.fitted(graph, limit, traffic: traffic).suited_to(traffic)`.
 
-## Counting edges
-| Call | What it does |
-|-|-|
-| `Placement(graph, traffic)` | Takes each edge's expected traffic, as whole numbers on any scale. With no estimate, pass zeros. |
-| `counters`, `counter_on(edge)` | The edges that have counters, and an edge's index among them. |
-| `reconstruct(readings)` | Every edge's count. Fails with `ReadingError` if one would be negative or overflow. |
+## Fitting a large graph
+Each branch multiplies the routes, so a large graph may have more than your table can hold, or than
+an Int can count. `Numbering.fitted` cuts more edges until the routes fit your limit. The price is
+that a run is reported in more, shorter routes. If you give it traffic, it prefers to cut quiet
+edges. Run this example with `stet run demo/fitting.stet`.
 
-Read the counters only when every run that they've counted is complete. An unfinished run can give
-wrong counts with no error. Waiting doesn't help if a run has ended at a node that isn't an exit, so
-list crashes and calls that never return as exits too. Take the edges (0, 1), (1, 2) and (1, 3),
-with traffic [100, 99, 1], where 60 runs end at node 2 and 40 crash at node 3:
+```stet
+import local/pathprofile { FlowGraph, Numbering }
 
-| Exits | Counters | Readings | Rebuilt counts |
-|-|-|-|-|
-| 2 and 3 | Edges 1 and 2 | [60, 40] | [100, 60, 40], which are right |
-| 2 alone | Edge 1 | [60] | [60, 60, 0]. The crashed runs have vanished, and the readings can't show it. |
+fn main() {
+  // 200 two-way branches in a row make 2^200 routes. Runs nearly always take the even edges.
+  edges = List.filled_by(400, edge => (edge / 2, edge / 2 + 1))
+  graph = FlowGraph(201, edges, entry: 0, exits: [200])
+  traffic = List.filled_by(400, edge => if edge % 2 == 0 { 99 } else { 1 })
 
-Each call takes about linear time. Time and memory grow with `node_count`, even for nodes that no
-edge uses. Calls that take one edge's number panic if there's no such edge.
+  // Edge 200 is a call, so a route should end there.
+  numbering = Numbering.fitted(graph, max_routes: 65_536, cuts: [200], traffic: traffic)
+  cuts = numbering.cut_edges()
+  Console.print("{numbering.route_count()} routes, with {cuts.size} edges cut")
+  profile = numbering.encode_run(List.filled_by(200, node => 2 * node))
+
+  // Days later, the graph and the cuts are enough to decode the profile.
+  later = Numbering.with_cuts(graph, cuts)
+  for number in profile {
+    route = later.decode(number) else panic("it's a route's number")
+    Console.print("route {number} takes {route.edges.size} edges from node {route.start}")
+  }
+}
+```
+```
+56173 routes, with 186 edges cut
+route 0 takes 101 edges from node 0
+route 28435 takes 99 edges from node 101
+```
+Only quiet edges were added, so the busy run is whole but for the named cut. Save `cut_edges()` with
+a profile, along with the graph, whose edges have to stay in the same order.
+
+Fitting always succeeds if the limit is at least the number of edges plus the number of exits. Below
+that, it may fail with `TooManyRoutes`. Such a refusal doesn't mean that no cuts would fit: fitting
+isn't promised to find them, and it always keeps the cuts that you named. So you can still try your
+own with `with_cuts`.
+
+A graph that already fits gets no more cuts, and edges that the entry doesn't lead to make no
+difference. The cuts aren't always the best possible. Choosing them takes a sort of the nodes and 16
+passes over the graph, or up to 48 with traffic.
+
+### How the cuts are chosen
+You don't need these rules to use fitting. In them, a *join* is a node that several edges lead into.
+
+**An edge is cut when too many routes lie beyond it.** Fitting works back from the exits, and counts
+the routes that go on from each node. Each edge has an *allowance*, and it's cut if more routes than
+that go on from its target. No cut is added where only one route goes on, or none. The allowance is
+the edge's *weight* times a scale that all the edges share, so light edges are cut first. Fitting
+tries 16 scales, halving the range each time, and keeps the largest that fits.
+
+**The edges that go round a cut are cut too.** Cutting the ways into a join starts the count again,
+unless runs can skip that join. To find the edges that skip it, fitting puts the nodes in *levels*,
+by how many routes go on from them with no added cuts. A node that isn't a join has the level of the
+one before it. When an edge into a join exceeds its allowance, a *wall* goes up just above that
+join's level, and the edges that cross the wall are cut. An edge that leads to few routes may still
+cross, if their number is at most the square root of its allowance.
+
+**With no traffic, only edges into joins are cut.** The edges into each join share a weight of 1.
+
+**With traffic, an edge weighs its traffic,** and 0 counts as a tiny amount.
+- An edge with at most 8 times the traffic of the quietest edge into the same node weighs the same
+  as that edge, so that they're cut together.
+- A busy edge may cross a wall, if it weighs over 8 times as much as the quietest edge into that
+  wall's join.
+- If no scale fits, fitting tries again, and this time only cuts edges into joins.
+- The cuts that it finds are used if they carry less traffic than those that it would choose with no
+  traffic. Otherwise it uses those.
 
 ## What's proved
-`FlowGraph` accepts just the valid graphs of up to 2^30 nodes and edges, and keeps them as given.
-For every such graph:
+Stet's compiler proves the rules in this section for every input. `FlowGraph` accepts just the valid
+graphs of up to 2^30 nodes and edges, and keeps them as given. The rest hold for every such graph.
 
 **Numbering, whichever edges are cut, and whatever traffic it suits**
 - No two routes have the same number, and the numbers are exactly 0 to one less than the count.
@@ -255,27 +354,24 @@ For every such graph:
 
 The laws about several calls are in proved.stet. `stet prove --list-claims` lists the claims.
 
-## What's checked at run time
-`increment`, `is_cut`, `follow` and `counter_on` panic if there's no such edge. `follow` panics
-rather than let a misused sum wrap around.
-
 ## What's only tested
-- That the edges cut for loops are the back edges of a depth-first search that tries edges in order.
-  They're compared with a recursive search, and the search's order with the `graph` package's.
-- That fitting adds few cuts, that they carry little traffic, and that it doesn't fall back on
-  cutting every edge. It's tried on rows of branches, drawn functions and random graphs. On drawn
-  workflows whose stages can be skipped, it comes within twice of the best cuts into equal blocks.
-  Other shapes may get more cuts than they need.
-- That fitting accepts a limit below the edges plus the exits if some more cuts would fit it. It's
+- The edges that are cut for loops are the back edges of a depth-first search from the entry, which
+  tries edges in order. They're compared with a recursive search, and the search's order with the
+  `graph` package's.
+- Fitting adds few cuts, they carry little traffic, and it doesn't fall back on cutting every edge.
+  It's tried on rows of branches, drawn functions and random graphs. On drawn workflows whose stages
+  can be skipped, it comes within twice of the best cuts into equal blocks. Other shapes may get
+  more cuts than they need.
+- Fitting accepts a limit below the edges plus the exits if some more cuts would fit it. It's
   compared with every set of cuts on graphs of nine edges, and with a random search on larger ones.
-- That edges which the entry doesn't lead to change neither the added cuts nor a refusal.
-- Which of its numbers each route gets, on a few examples.
-- That a second `suited_to` leaves no trace of the first.
-- That the limit is 2^63 - 1 if you leave it out.
-- Which error a bad graph, route, traffic or reading gets, which edge `NoSuchEdge` names, and what
-  each message says.
-- That graphs of a million nodes work, and that a million edges are fitted and suited to their
-  traffic within 10 seconds (test/large.stet).
+- Edges that the entry doesn't lead to change neither the added cuts nor a refusal.
+- A few examples check which number each route gets, and that saved profiles still decode.
+- A second `suited_to` leaves no trace of the first.
+- The limit is 2^63 - 1 if you leave it out.
+- Tests check which error a bad graph, route, traffic or reading gets, which edge `NoSuchEdge`
+  names, and what each message says.
+- Graphs of a million nodes work, and a million edges are fitted and suited to their traffic within
+  10 seconds (test/large.stet).
 
 The proved rules are also tested against models that list every route, try every set of edges, and
 count every step of a run. Those run on every graph of three nodes without parallel edges, and on
