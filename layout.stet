@@ -55,9 +55,7 @@ fn count_arrivals(graph: FlowGraph, search: Search) -> List<Int> {
   claim never panics
 
   var arrivals = List.filled(graph.node_count, 0)
-  for edge, ends in graph.edges {
-    invariant every count in arrivals { count <= edge }
-
+  for ends in graph.edges {
     if search.is_found[ends.from] { arrivals[ends.to] += 1 }
   }
 
